@@ -1,0 +1,6 @@
+// Why a request was refused. The client gets "ERR" and the case's name.
+pub type Refusal =
+  | unknown_command  // The line isn't a command.
+  | bad_arguments    // An argument is missing, extra or malformed.
+  | occupied         // The apartment already has a guest.
+  | past             // The stay would already be over.
