@@ -1,28 +1,37 @@
-// intercom --listen HOST:PORT --data DIR
+// intercom --listen HOST:PORT --building FILE --data DIR
 //
 // An intercom relay for a building of serviced apartments. README.md describes the protocol.
 import cli
 import net
+import settings
 import system
 import tasks
 import server/config
 import server/listener
 import server/saved_state
+import ./building { Building, Plan }
 import ./state { database }
 import ./talk
 
 data Options is cli.Cli {
   listen: net.Address,  // where panels, handsets and desks connect
+  building: cli.File,   // the building's plan, in JSON
   data: cli.File,       // the folder for saved data
 }
 
-fn serve(address: net.Address, desk_tokens: config.Tokens) {
+fn load_site(plan_file: Path) -> talk.Site {
+  plan = settings.json_file<Plan>(plan_file)
+  building = Building(plan) catch e { fail config.exit_error(2, "bad building plan: {e}") }
+  talk.Site { building, desk_tokens: config.tokens_from_env("DESK_TOKENS") }
+}
+
+fn serve(address: net.Address, site: talk.Site) {
   has_listened = listener.serve(
     address.host,
     address.port,
     talk.options,
     port => Console.line("listening on {address.line_with_port(port)}"),
-    connection => talk.handle_connection(edit connection, desk_tokens),
+    connection => talk.handle_connection(edit connection, site),
     talk.send_goodbye,
   )
   if not has_listened { tasks.quit(1) }
@@ -31,8 +40,8 @@ fn serve(address: net.Address, desk_tokens: config.Tokens) {
 fn main() {
   system.private_file_modes()  // so that this machine's other users can't read what it saves
   options = cli.read<Options>("intercom")
-  desk_tokens = config.tokens_from_env("DESK_TOKENS")
+  site = load_site(options.building.path())
   with saved_state.Store = database.open_in(options.data.path()) {
-    database.upkeep().run(() => serve(options.listen, desk_tokens))
+    database.upkeep().run(() => serve(options.listen, site))
   }
 }

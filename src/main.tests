@@ -4,6 +4,8 @@ import server/scenarios {
   checkpoint, count_writes_containing, power_loss, send_sigterm, start, write_bytes,
 }
 
+import ./helpers
+
 with scenarios
 
 const tomorrow = "2027-03-02T11:00:00Z"
@@ -14,12 +16,12 @@ fn with_server(scenario: fn()) {
   scenarios.run(
     main,
     settings: [
-      "--listen",
-      "127.0.0.1:8090",
-      "--data",
-      "data",
+      "--listen=127.0.0.1:8090",
+      "--building=building.json",
+      "--data=data",
       "DESK_TOKENS=desk:{token_of("desk")}",
     ],
+    files: [("building.json", helpers.example_json)],
     scenario,
   )
 }
@@ -58,6 +60,7 @@ test "a line that isn't a command closes the connection" {
   with_server(() => {
     connect_desk("desk")
     expect send("desk", "CHECKIN 201") == "ERR bad_arguments"
+    expect send("desk", "CHECKIN 999 {tomorrow}") == "ERR no_such_apartment"
     reply = write_bytes("desk", "DANCE\nCHECKIN 201 {tomorrow}\n", 1s)
     expect reply.bytes() == "BYE unknown_command\n" and reply.is_closed()
   })

@@ -1,12 +1,15 @@
 // Carries out requests. Each one edits a draft of the State, which is dropped if it's refused.
+import ./building { Building }
 import ./protocol { Request }
+import ./refusal { Refusal }
 import ./secrets
 import ./state { State }
 
 // Returns the reply.
-pub fn run(edit state: State, request: Request, now: Moment) -> Text {
+pub fn run(edit state: State, building: Building, request: Request, now: Moment) -> Text {
   match request {
     :check_in(apartment, until) => {
+      if building.area_of_apartment(apartment) is none { fail Refusal.no_such_apartment }
       token = secrets.generate()
       state.stays.check_in(apartment, secrets.hash(token), until, now)
       "OK {token}"

@@ -5,6 +5,7 @@ import server/auth_throttle
 import server/config
 import server/listener
 import server/rules
+import ./building { Building }
 import ./protocol
 import ./refusal { Refusal }
 import ./relay
@@ -20,11 +21,14 @@ pub const options: listener.Options = listener.Options {
   files_per_connection: 0,
 }
 
-pub fn handle_connection(edit connection: listener.Connection, desk_tokens: config.Tokens) {
+// What the operator has set up. It doesn't change while the relay runs.
+pub data Site { building: Building, desk_tokens: config.Tokens }
+
+pub fn handle_connection(edit connection: listener.Connection, site: Site) {
   connection.mark_idle()
   greeting = connection.read_line(max_line_size).utf8_lossy()
   token = greeting.strip_prefix("DESK ") else return connection.send("BYE bad_token\n")
-  match auth_throttle.verify_token_text(connection.socket, token, desk_tokens) {
+  match auth_throttle.verify_token_text(connection.socket, token, site.desk_tokens) {
     :valid(name) => connection.send("OK {name}\n")
     :invalid => return connection.send("BYE bad_token\n")
     :try_later => return connection.send("BYE unavailable\n")
@@ -34,7 +38,7 @@ pub fn handle_connection(edit connection: listener.Connection, desk_tokens: conf
   loop {
     connection.mark_idle()
     line = connection.read_line(max_line_size)
-    reply = respond(line) catch e {
+    reply = respond(site.building, line) catch e {
       match e {
         // The client may be speaking another protocol, so its later lines mustn't run.
         Refusal(:unknown_command) => return connection.send("BYE unknown_command\n")
@@ -50,9 +54,12 @@ pub fn handle_connection(edit connection: listener.Connection, desk_tokens: conf
   }
 }
 
-fn respond(line: [u8]) -> Text {
+fn respond(building: Building, line: [u8]) -> Text {
   request = protocol.parse(line)
-  database.change(rules.no_caller(), (state, tx) => relay.run(edit state, request, tx.now))
+  database.change(
+    rules.no_caller(),
+    (state, tx) => relay.run(edit state, building, request, tx.now),
+  )
 }
 
 pub fn send_goodbye(socket: net.Conn, reason: listener.EndReason) {
