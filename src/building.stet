@@ -39,16 +39,17 @@ pub const desk_name = "desk"
 // A plan whose names have been checked.
 pub type Building {
   pub readonly front_desk: Name,
-  areas: Set<Name>,
+  pub readonly area_numbers: Map<Name, Int>,  // These count from 0.
+  pub readonly doors: Map<Name, Door>,
   apartment_areas: Map<Text, Name>,
   panel_areas: Map<Name, Name>,
-  doors: Map<Name, Door>,
 }
 
 pub fn Building.new(plan: Plan) -> Building {
-  var areas = Set<Name>(), doors = Map<Name, Door>(), panel_areas = Map<Name, Name>()
-  for area in plan.areas {
-    if not areas.add(area) { fail BadPlan.repeated_name(area) }
+  var areas = Map<Name, Int>(), doors = Map<Name, Door>(), panel_areas = Map<Name, Name>()
+  for number, area in plan.areas {
+    if areas.has(area) { fail BadPlan.repeated_name(area) }
+    areas[area] = number
   }
 
   check_area(areas, plan.front_desk)
@@ -74,14 +75,14 @@ pub fn Building.new(plan: Plan) -> Building {
 
   Building {
     front_desk: plan.front_desk,
-    areas,
+    area_numbers: areas,
+    doors,
     apartment_areas: plan.apartments,
     panel_areas,
-    doors,
   }
 }
 
-fn check_area(areas: Set<Name>, area: Name) {
+fn check_area(areas: Map<Name, Int>, area: Name) {
   if not areas.has(area) { fail BadPlan.unknown_area(area) }
 }
 
