@@ -8,7 +8,7 @@ import ./helpers
 
 with scenarios
 
-const tomorrow = "2027-03-02T11:00:00Z"
+const tomorrow = "2027-03-02T11:00:00.000Z"
 
 fn token_of(device: Str) -> Text { "secret-token-of-{device}" }
 
@@ -45,6 +45,18 @@ test "a stay outlasts a power failure, and its token is never saved" {
     start([])
     connect_desk("after")
     expect send("after", "CHECKIN 201 {tomorrow}") == "ERR occupied"
+  })
+}
+
+test "the desk moves the end of a stay, and checks a guest out" {
+  with_server(() => {
+    connect_desk("desk")
+    for apartment in ["201", "101"] { _ = send("desk", "CHECKIN {apartment} {tomorrow}") }
+    expect send("desk", "UNTIL 201 2027-03-05T12:00:00+01:00") == "OK"
+    expect send("desk", "STAYS") == "OK 101={tomorrow} 201=2027-03-05T11:00:00.000Z"
+    expect send("desk", "CHECKOUT 201") == "OK"
+    expect send("desk", "CHECKOUT 201") == "ERR vacant"
+    expect send("desk", "STAYS") == "OK 101={tomorrow}"
   })
 }
 

@@ -4,4 +4,5 @@ pub type Refusal =
   | bad_arguments      // An argument is missing, extra or malformed.
   | no_such_apartment  // The plan has no such apartment.
   | occupied           // The apartment already has a guest.
+  | vacant             // The apartment has no guest.
   | past               // The stay would already be over.

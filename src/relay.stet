@@ -14,5 +14,20 @@ pub fn run(edit state: State, building: Building, request: Request, now: Moment)
       state.stays.check_in(apartment, secrets.hash(token), until, now)
       "OK {token}"
     }
+    :check_out(apartment) => {
+      state.stays.check_out(apartment, now)
+      "OK"
+    }
+    :move_end(apartment, until) => {
+      state.stays.move_end(apartment, until, now)
+      "OK"
+    }
+    :list_stays => listing(state.stays.list(now).map(((apartment, until)) => "{apartment}={until}"))
   }
+}
+
+fn listing(words: [Text]) -> Text {
+  var reply = "OK"
+  for word in words { reply.add(" {word}") }
+  reply
 }

@@ -15,15 +15,74 @@ pub Stays is store.Tables
 
 pub fn Stays.new() -> Stays { Stays {} }
 
+pub spec fn Stays.has_left(self, guest: Guest) -> Bool {
+  guest.stay_number <= @last_number
+    and @by_apartment.row(guest.apartment)?.number != guest.stay_number
+}
+
+// Every method that edits the stays claims this, so nothing brings back a guest who has left.
+spec fn readmits_nobody(before: Stays, after: Stays) -> Bool {
+  every guest: Guest {
+    if before.has_left(guest) { after.has_left(guest) }
+  }
+}
+
 // A stay is over at `until`, whether or not its row has been removed yet.
-pub fn Stays.occupant(self, apartment: Name, now: Moment) -> Guest? {
+fn Stays.current(self, apartment: Name, now: Moment) -> Stay? {
   stay = try @by_apartment.get(apartment)
-  if now < stay.until { Guest { apartment, stay_number: stay.number } } else { none }
+  if now < stay.until { stay } else { none }
+}
+
+pub fn Stays.is_staying(self, guest: Guest, now: Moment) -> Bool {
+  claim if @has_left(guest) { not result }
+  claim result
+    == (@by_apartment.row(guest.apartment) is some(stay)
+      and stay.number == guest.stay_number
+      and now < stay.until)
+
+  @current(guest.apartment, now)?.number == guest.stay_number
 }
 
 pub fn Stays.check_in(edit self, apartment: Name, token_hash: Hash, until: Moment, now: Moment) {
-  if @occupant(apartment, now) is not none { fail Refusal.occupied }
+  claim readmits_nobody(old self, self)
+  claim if succeeds {
+    @is_staying(Guest { apartment, stay_number: @last_number }, now)
+  }
+
+  if @current(apartment, now) is not none { fail Refusal.occupied }
   if until <= now { fail Refusal.past }
   @last_number += 1
   @by_apartment.put(apartment, Stay { number: @last_number, token_hash, until })
+}
+
+pub fn Stays.check_out(edit self, apartment: Name, now: Moment) {
+  claim readmits_nobody(old self, self)
+
+  // This holds at every time, so a clock that's set back doesn't undo a checkout.
+  claim if succeeds {
+    every guest: Guest, time: Moment {
+      guest.apartment != apartment or not @is_staying(guest, time)
+    }
+  }
+
+  if @current(apartment, now) is none { fail Refusal.vacant }
+  @by_apartment.remove(apartment)
+}
+
+// Makes a stay longer or shorter.
+pub fn Stays.move_end(edit self, apartment: Name, until: Moment, now: Moment) {
+  claim readmits_nobody(old self, self)
+
+  stay = @current(apartment, now) else fail Refusal.vacant
+  if until <= now { fail Refusal.past }
+  @by_apartment.put(apartment, Stay { ..stay, until })
+}
+
+// Returns each occupied apartment, and when its stay ends.
+pub fn Stays.list(self, now: Moment) -> List<(Name, Moment)> {
+  @by_apartment.all().to_list().filter_map(((apartment, stay)) => if now < stay.until {
+    (apartment, stay.until)
+  } else {
+    none
+  })
 }
