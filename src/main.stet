@@ -10,6 +10,8 @@ import server/config
 import server/listener
 import server/saved_state
 import ./building { Building, Plan }
+import ./names { Name }
+import ./sign_in { DeviceTokens }
 import ./state { database }
 import ./talk
 
@@ -22,7 +24,23 @@ data Options is cli.Cli {
 fn load_site(plan_file: Path) -> talk.Site {
   plan = settings.json_file<Plan>(plan_file)
   building = Building(plan) catch e { fail config.exit_error(2, "bad building plan: {e}") }
-  talk.Site { building, desk_tokens: config.tokens_from_env("DESK_TOKENS") }
+  talk.Site { building, tokens: load_tokens(building) }
+}
+
+fn load_tokens(building: Building) -> DeviceTokens {
+  panels = config.tokens_from_env("PANEL_TOKENS")
+  desks = config.tokens_from_env("DESK_TOKENS")
+  if panels.overlaps(desks) {
+    fail config.exit_error(2, "a panel has the same token as a desk")
+  }
+
+  for panel in panels.names() {
+    if not (Name.of(panel) is some(name) and building.area_of_panel(name) is not none) {
+      fail config.exit_error(2, "PANEL_TOKENS names {panel}, which isn't a panel in the plan")
+    }
+  }
+
+  DeviceTokens { panels, desks }
 }
 
 fn serve(address: net.Address, site: talk.Site) {

@@ -1,7 +1,7 @@
 // These tests run the real main on a simulated network, disk and clock, from 2027-03-01 at 09:00.
 import tasks
 import server/scenarios {
-  checkpoint, count_writes_containing, power_loss, send_sigterm, start, write_bytes,
+  checkpoint, count_writes_containing, power_loss, send_sigterm, start, wait, write_bytes,
 }
 
 import ./helpers
@@ -9,6 +9,8 @@ import ./helpers
 with scenarios
 
 const tomorrow = "2027-03-02T11:00:00.000Z"
+
+const panels: List<Text> = ["gate", "entrance", "stairs", "elevator", "east-door"]
 
 fn token_of(device: Str) -> Text { "secret-token-of-{device}" }
 
@@ -20,6 +22,7 @@ fn with_server(scenario: fn()) {
       "--building=building.json",
       "--data=data",
       "DESK_TOKENS=desk:{token_of("desk")}",
+      "PANEL_TOKENS={panels.map(panel => "{panel}:{token_of(panel)}").join(",")}",
     ],
     files: [("building.json", helpers.example_json)],
     scenario,
@@ -35,6 +38,21 @@ fn connect_desk(connection: Str) {
   expect send(connection, "DESK {token_of("desk")}") == "OK desk"
 }
 
+fn receive(connection: Str) -> Text {
+  write_bytes(connection, "", 1s).bytes().utf8_lossy().trim_end()
+}
+
+fn connect_panel(panel: Str) {
+  expect send(panel, "PANEL {token_of(panel)}") == "OK {panel}"
+}
+
+// Checks a guest in until tomorrow, signs their handset in, and returns their token.
+fn connect_guest(connection: Str, apartment: Str) -> Text {
+  token = send("desk", "CHECKIN {apartment} {tomorrow}").trim_prefix("OK ")
+  expect send(connection, "GUEST {token}") == "OK {apartment}"
+  token
+}
+
 test "a stay outlasts a power failure, and its token is never saved" {
   with_server(() => {
     connect_desk("before")
@@ -45,6 +63,7 @@ test "a stay outlasts a power failure, and its token is never saved" {
     start([])
     connect_desk("after")
     expect send("after", "CHECKIN 201 {tomorrow}") == "ERR occupied"
+    expect send("ann", "GUEST {token}") == "OK 201"
   })
 }
 
@@ -60,9 +79,50 @@ test "the desk moves the end of a stay, and checks a guest out" {
   })
 }
 
+test "a checkout disconnects the guest's handsets, and their token stops working" {
+  with_server(() => {
+    connect_desk("desk")
+    token = connect_guest("ann", "201")
+    expect send("tablet", "GUEST {token}") == "OK 201"
+    expect send("desk", "CHECKOUT 201") == "OK"
+    expect receive("ann") == "BYE checked_out" and receive("tablet") == "BYE checked_out"
+
+    _ = connect_guest("bo", "201")
+    expect send("ann-again", "GUEST {token}") == "BYE bad_token"
+  })
+}
+
+test "only the desk manages stays" {
+  with_server(() => {
+    connect_desk("desk")
+    connect_panel("gate")
+    _ = connect_guest("ann", "201")
+    for line in ["STAYS", "CHECKOUT 201", "UNTIL 201 {tomorrow}", "CHECKIN 202 {tomorrow}"] {
+      expect send("ann", line) == "ERR not_allowed" and send("gate", line) == "ERR not_allowed"
+    }
+  })
+}
+
+test "a panel that reconnects replaces its old connection" {
+  with_server(() => {
+    connect_panel("gate")
+    expect send("new-gate", "PANEL {token_of("gate")}") == "OK gate"
+    expect receive("gate") == "BYE replaced"
+    wait(5m)
+    expect send("new-gate", "PING") == "OK"
+  })
+}
+
 test "a client without a token is disconnected, and its later lines aren't run" {
   with_server(() => {
-    greeting = each("DESK wrong", "DESK ", "DESK", "", "hello")
+    greeting = each(
+      "DESK {token_of("gate")}",
+      "PANEL {token_of("desk")}",
+      "GUEST wrong",
+      "GUEST ",
+      "DESK",
+      "",
+    )
     reply = write_bytes("stranger", "{greeting}\nCHECKIN 201 {tomorrow}\n", 1s)
     expect reply.bytes() == "BYE bad_token\n" and reply.is_closed()
   })

@@ -1,8 +1,17 @@
 // Why a request was refused. The client gets "ERR" and the case's name.
 pub type Refusal =
-  | unknown_command    // The line isn't a command.
   | bad_arguments      // An argument is missing, extra or malformed.
+  | not_allowed        // The command is for another kind of device.
   | no_such_apartment  // The plan has no such apartment.
   | occupied           // The apartment already has a guest.
   | vacant             // The apartment has no guest.
   | past               // The stay would already be over.
+
+// Why the relay closes a connection. The client gets "BYE" and the case's name.
+pub type Goodbye =
+  | bad_token        // The first line didn't sign anyone in.
+  | unknown_command  // The client may be speaking another protocol, so its later lines mustn't run.
+  | too_long         // A line was over the limit.
+  | checked_out      // The guest's stay is over.
+  | replaced         // A newer connection has taken this one's place.
+  | unavailable      // The relay is full, shutting down or failing.

@@ -1,33 +1,41 @@
-// Carries out requests. Each one edits a draft of the State, which is dropped if it's refused.
+// What the relay does for a session. Nothing here waits. Each function edits a draft of the State,
+// which is dropped if the function fails.
 import ./building { Building }
+import ./desk
 import ./protocol { Request }
 import ./refusal { Refusal }
-import ./secrets
+import ./sessions { Party, SessionId }
 import ./state { State }
 
 // Returns the reply.
-pub fn run(edit state: State, building: Building, request: Request, now: Moment) -> Text {
-  match request {
-    :check_in(apartment, until) => {
-      if building.area_of_apartment(apartment) is none { fail Refusal.no_such_apartment }
-      token = secrets.generate()
-      state.stays.check_in(apartment, secrets.hash(token), until, now)
-      "OK {token}"
-    }
-    :check_out(apartment) => {
-      state.stays.check_out(apartment, now)
-      "OK"
-    }
-    :move_end(apartment, until) => {
-      state.stays.move_end(apartment, until, now)
-      "OK"
-    }
-    :list_stays => listing(state.stays.list(now).map(((apartment, until)) => "{apartment}={until}"))
+pub fn join(edit state: State, session: SessionId, party: Party, now: Moment) -> Text {
+  state.sessions.open(session, party, now)
+  match state.identify(session, now) {
+    :panel(name) => "OK {name}"
+    :guest(guest) => "OK {guest.apartment}"
+    :desk => "OK desk"
   }
 }
 
-fn listing(words: [Text]) -> Text {
-  var reply = "OK"
-  for word in words { reply.add(" {word}") }
-  reply
+pub fn leave(edit state: State, session: SessionId) { state.sessions.close(session) }
+
+// Returns the reply.
+pub fn run(
+  edit state: State,
+  building: Building,
+  session: SessionId,
+  request: Request,
+  now: Moment,
+) -> Text {
+  match (state.identify(session, now), request) {
+    (_, :ping) => "OK"
+    (:desk, :manage(management)) => desk.run(edit state, building, management, now)
+    else => fail Refusal.not_allowed
+  }
+}
+
+// Whether the session has something to be told without having asked.
+pub fn has_news(state: State, session: SessionId, now: Moment) -> Bool {
+  _ = state.identify(session, now) catch _ { return true }
+  false
 }

@@ -1,9 +1,11 @@
 // The state that all connections share.
 import server/saved_state
 import server/store
+import ./refusal { Goodbye }
+import ./sessions { Party, SessionId, Sessions }
 import ./stays { Stays }
 
-pub data State { stays: Stays = Stays() }
+pub data State { stays: Stays = Stays(), sessions: Sessions = Sessions() }
 pub State is store.Tables
 
 pub const database = saved_state.Database<State>.new()
@@ -11,4 +13,14 @@ pub const database = saved_state.Database<State>.new()
 pub State is saved_state.Stored {
   // Each part keeps its tables private, and enforces its own rules.
   fn rules(_before: State, _after: State, edit _tx: saved_state.Tx) {}
+}
+
+// Returns who a session speaks for now. A connection can outlast a stay, so this is asked before
+// every request and every delivery.
+pub fn State.identify(self, session: SessionId, now: Moment) -> Party fails Goodbye {
+  claim if succeeds and result is :guest(guest) { @stays.is_staying(guest, now) }
+
+  party = @sessions.signed_in_as(session)
+  if party is :guest(guest) and not @stays.is_staying(guest, now) { fail Goodbye.checked_out }
+  party
 }

@@ -10,7 +10,17 @@ pub data Guest { apartment: Name, stay_number: Int }
 
 data Stay { number: Int, token_hash: Hash, until: Moment }
 
-pub type Stays { by_apartment: store.Table<Name, Stay> = store.Table(), last_number: Int = 0 }
+data StayIndexes { token_hash: store.Index<Hash> }
+
+StayIndexes is store.Indexes<Name, Stay> {
+  fn add_keys(edit self, _apartment: Name, stay: Stay) { @token_hash.add_unique(stay.token_hash) }
+}
+
+pub type Stays {
+  by_apartment: store.Table<Name, Stay, store.InMemory, StayIndexes> = store.Table(),
+  last_number: Int = 0,
+}
+
 pub Stays is store.Tables
 
 pub fn Stays.new() -> Stays { Stays {} }
@@ -41,6 +51,11 @@ pub fn Stays.is_staying(self, guest: Guest, now: Moment) -> Bool {
       and now < stay.until)
 
   @current(guest.apartment, now)?.number == guest.stay_number
+}
+
+pub fn Stays.holder_of(self, token_hash: Hash) -> Guest? {
+  (apartment, stay) = try @by_apartment.find(it => it.token_hash, token_hash)
+  Guest { apartment, stay_number: stay.number }
 }
 
 pub fn Stays.check_in(edit self, apartment: Name, token_hash: Hash, until: Moment, now: Moment) {

@@ -1,14 +1,14 @@
 // Handles one connection. A request gets its reply only once what it changed is on disk.
 import error
 import net
-import server/auth_throttle
-import server/config
 import server/listener
 import server/rules
 import ./building { Building }
 import ./protocol
-import ./refusal { Refusal }
+import ./refusal { Goodbye, Refusal }
 import ./relay
+import ./sessions { SessionId }
+import ./sign_in { DeviceTokens }
 import ./state { database }
 
 const max_line_size = 2_048
@@ -22,50 +22,87 @@ pub const options: listener.Options = listener.Options {
 }
 
 // What the operator has set up. It doesn't change while the relay runs.
-pub data Site { building: Building, desk_tokens: config.Tokens }
+pub data Site { building: Building, tokens: DeviceTokens }
+
+// However a connection ends, even in a panic, its Presence is dropped, and that ends its session.
+unique type Presence { session: SessionId } cleanup leave(session)
+
+fn leave(session: SessionId) {
+  database.change(rules.no_caller(), (state, _) => relay.leave(edit state, session)) catch e {
+    Log.line("can't end a session: {e}")
+  }
+}
 
 pub fn handle_connection(edit connection: listener.Connection, site: Site) {
-  connection.mark_idle()
-  greeting = connection.read_line(max_line_size).utf8_lossy()
-  token = greeting.strip_prefix("DESK ") else return connection.send("BYE bad_token\n")
-  match auth_throttle.verify_token_text(connection.socket, token, site.desk_tokens) {
-    :valid(name) => connection.send("OK {name}\n")
-    :invalid => return connection.send("BYE bad_token\n")
-    :try_later => return connection.send("BYE unavailable\n")
+  converse(edit connection, site) catch e {
+    match e {
+      listener.EndReason(reason) => fail reason
+      Goodbye(reason) => connection.send(farewell(reason))
+      error.Error(failure) => {
+        Log.line("can't serve a session: {failure}")
+        connection.send(farewell(:unavailable))
+      }
+    }
   }
+}
+
+fn converse(edit connection: listener.Connection, site: Site) {
+  connection.mark_idle()
+  greeting = connection.read_line(max_line_size)
+  party = sign_in.authenticate(connection.socket, greeting, site.tokens)
+
+  session = SessionId(Random.below(Int.max_value()))
+  _presence = Presence { session }
+  welcome = database.change(
+    rules.no_caller(),
+    (state, tx) => relay.join(edit state, session, party, tx.now),
+  )
+  connection.send("{welcome}\n")
 
   connection.idle_timeout = forever  // A device mostly listens. TCP keepalive drops a dead one.
   loop {
-    connection.mark_idle()
-    line = connection.read_line(max_line_size)
-    reply = respond(site.building, line) catch e {
-      match e {
-        // The client may be speaking another protocol, so its later lines mustn't run.
-        Refusal(:unknown_command) => return connection.send("BYE unknown_command\n")
-        Refusal(reason) => "ERR {reason.name}"
-        error.Error(failure) => {
-          Log.line("can't save a change: {failure}")
-          "ERR unavailable"
-        }
-      }
-    }
-
-    connection.send("{reply}\n")
+    line = next_line(edit connection, session)
+    connection.send("{respond(site.building, session, line)}\n")
   }
 }
 
-fn respond(building: Building, line: [u8]) -> Text {
-  request = protocol.parse(line)
-  database.change(
-    rules.no_caller(),
-    (state, tx) => relay.run(edit state, building, request, tx.now),
-  )
+// Waits for the client's next line, and fails if its session ends first.
+fn next_line(edit connection: listener.Connection, session: SessionId) -> List<u8> {
+  loop {
+    now = Clock.now()
+    news = database.watch(state => relay.has_news(state, session, now))
+    if news.is_due() { _ = database.state().identify(session, now) }
+
+    connection.mark_idle()
+    return connection.read_line_or(max_line_size, news.key, () => news.is_due()) else continue
+  }
 }
+
+fn respond(building: Building, session: SessionId, line: [u8]) -> Text {
+  {
+    request = protocol.parse(line)
+    database.change(
+      rules.no_caller(),
+      (state, tx) => relay.run(edit state, building, session, request, tx.now),
+    )
+  } catch e {
+    match e {
+      Goodbye(reason) => fail reason
+      Refusal(reason) => "ERR {reason.name}"
+      error.Error(failure) => {
+        Log.line("can't save a change: {failure}")
+        "ERR unavailable"
+      }
+    }
+  }
+}
+
+fn farewell(reason: Goodbye) -> Text { "BYE {reason.name}\n" }
 
 pub fn send_goodbye(socket: net.Conn, reason: listener.EndReason) {
   match reason {
-    :full | :draining => _ = Net.write(socket, "BYE unavailable\n")
-    :too_long => _ = Net.write(socket, "BYE too_long\n")
+    :full | :draining => _ = Net.write(socket, farewell(:unavailable))
+    :too_long => _ = Net.write(socket, farewell(:too_long))
     :idle | :stopped(_) | :closed | :aborted => {}
   }
 }

@@ -1,0 +1,33 @@
+// The front desk's own commands.
+import ./building { Building }
+import ./protocol { Management }
+import ./refusal { Refusal }
+import ./secrets
+import ./state { State }
+
+// Returns the reply.
+pub fn run(edit state: State, building: Building, request: Management, now: Moment) -> Text {
+  match request {
+    :check_in(apartment, until) => {
+      if building.area_of_apartment(apartment) is none { fail Refusal.no_such_apartment }
+      token = secrets.generate()
+      state.stays.check_in(apartment, secrets.hash(token), until, now)
+      "OK {token}"
+    }
+    :check_out(apartment) => {
+      state.stays.check_out(apartment, now)
+      "OK"
+    }
+    :move_end(apartment, until) => {
+      state.stays.move_end(apartment, until, now)
+      "OK"
+    }
+    :list_stays => listing(state.stays.list(now).map(((apartment, until)) => "{apartment}={until}"))
+  }
+}
+
+fn listing(words: [Text]) -> Text {
+  var reply = "OK"
+  for word in words { reply.add(" {word}") }
+  reply
+}

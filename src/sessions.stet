@@ -1,0 +1,74 @@
+// The devices that are signed in. None of this is saved.
+import server/store
+import ./names { Name }
+import ./refusal { Goodbye }
+import ./stays { Guest }
+
+pub type SessionId = distinct Int
+
+// Who is at the other end of a connection.
+pub type Party = panel(Name) | guest(Guest) | desk
+
+// The devices that stand in for each other, as the handsets of one apartment do.
+pub type Line = panel(Name) | apartment(Name) | desk
+
+pub fn Party.line(self) -> Line {
+  match self {
+    :panel(name) => :panel(name)
+    :guest(guest) => :apartment(guest.apartment)
+    :desk => :desk
+  }
+}
+
+table max_sessions(line: Line) -> Int {
+  :panel(_)     => 1
+  :apartment(_) => 8
+  :desk         => 32
+}
+
+fn Line.key(self) -> Text { "{self}" }
+
+// A session with a `goodbye` is over, and is only waiting for its connection to close.
+data Session { party: Party, since: Moment, goodbye: Goodbye? = none }
+
+data SessionIndexes { line: store.Index<(Text, Moment)> }
+
+SessionIndexes is store.Indexes<SessionId, Session> {
+  fn add_keys(edit self, _id: SessionId, session: Session) {
+    if session.goodbye is none { @line.add((session.party.line().key(), session.since)) }
+  }
+}
+
+pub type Sessions {
+  by_id: store.Table<SessionId, Session, store.Unsaved, SessionIndexes> = store.Table(),
+}
+
+pub Sessions is store.Tables
+
+pub fn Sessions.new() -> Sessions { Sessions {} }
+
+// The oldest comes first.
+fn Sessions.on_line(self, line: Line) -> List<SessionId> {
+  @by_id.all_by(it => it.line).under(line.key()).keys()
+}
+
+// A full line loses its oldest session, so a device that reconnects isn't kept out by its own dead
+// connection.
+pub fn Sessions.open(edit self, id: SessionId, party: Party, now: Moment) {
+  others = @on_line(party.line())
+  if others.size >= max_sessions(party.line()) { @dismiss(others[0], :replaced) }
+  @by_id.insert(id, Session { party, since: now })
+}
+
+fn Sessions.dismiss(edit self, id: SessionId, goodbye: Goodbye) {
+  _ = @by_id.update(id, session => { session.goodbye = goodbye })
+}
+
+pub fn Sessions.close(edit self, id: SessionId) { @by_id.remove(id) }
+
+// Returns who signed in. That may be a guest who has since left, so ask `State.identify`.
+pub fn Sessions.signed_in_as(self, id: SessionId) -> Party fails Goodbye {
+  session = @by_id.get(id) else panic("a session is open for as long as its connection")
+  if session.goodbye is some(goodbye) { fail goodbye }
+  session.party
+}
