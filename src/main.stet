@@ -14,6 +14,7 @@ import ./names { Name }
 import ./sign_in { DeviceTokens }
 import ./state { database }
 import ./talk
+import ./timers
 
 data Options is cli.Cli {
   listen: net.Address,  // where panels, handsets and desks connect
@@ -51,6 +52,7 @@ fn serve(address: net.Address, site: talk.Site) {
     port => Console.line("listening on {address.line_with_port(port)}"),
     connection => talk.handle_connection(edit connection, site),
     talk.send_goodbye,
+    background: timers.run,
   )
   if not has_listened { tasks.quit(1) }
 }

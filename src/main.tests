@@ -1,7 +1,8 @@
 // These tests run the real main on a simulated network, disk and clock, from 2027-03-01 at 09:00.
 import tasks
 import server/scenarios {
-  checkpoint, count_writes_containing, power_loss, send_sigterm, start, wait, write_bytes,
+  checkpoint, close, count_writes_containing, move_clock, power_loss, send_sigterm, set_disk_fault,
+  start, wait, write_bytes,
 }
 
 import ./helpers
@@ -52,6 +53,25 @@ fn connect_guest(connection: Str, apartment: Str) -> Text {
   expect send(connection, "GUEST {token}") == "OK {apartment}"
   token
 }
+
+// Connects the desk, the gate's panel, and Ann in 201.
+fn with_ann(scenario: fn()) {
+  with_server(() => {
+    connect_desk("desk")
+    connect_panel("gate")
+    _ = connect_guest("ann", "201")
+    scenario()
+  })
+}
+
+// Returns the call's id.
+fn call(panel: Str, callee: Str) -> Text {
+  reply = send(panel, "CALL {callee}")
+  expect reply.starts_with("OK ")
+  reply.trim_prefix("OK ")
+}
+
+// ## Stays and connections
 
 test "a stay outlasts a power failure, and its token is never saved" {
   with_server(() => {
@@ -145,5 +165,51 @@ test "a shutdown doesn't wait for an idle client" {
     send_sigterm()
     expect since.exit_codes() == [0]
     expect checkpoint().at - since.at < 1000
+  })
+}
+
+// ## Calls
+
+test "an unanswered call rings the guest, then the desk, and then ends" {
+  with_ann(() => {
+    set_disk_fault(each(:ok, :full))
+    id = call("gate", "201 step-free")
+    expect receive("ann") == "RING {id} gate 201 step-free"
+    wait(26s)
+    expect receive("desk") == ""
+
+    wait(3s)
+    expect receive("gate") == "TRANSFERRED {id}" and receive("ann") == "QUIET {id}"
+    expect receive("desk") == "RING {id} gate 201 step-free"
+
+    wait(30s)
+    expect receive("gate") == "ENDED {id}" and receive("desk") == "QUIET {id}"
+  })
+}
+
+test "a panel has one call at a time, which ends when it hangs up or disconnects" {
+  with_ann(() => {
+    expect send("gate", "CALL 999") == "ERR no_such_apartment"
+    first = call("gate", "desk")
+    expect send("gate", "CALL 201") == "ERR in_a_call"
+    expect send("ann", "HANGUP {first}") == "ERR no_such_call"
+    expect send("gate", "HANGUP {first}") == "OK\nENDED {first}"
+
+    second = call("gate", "201")
+    close("gate")
+    expect receive("ann") == "RING {second} gate 201\nQUIET {second}"
+  })
+}
+
+test "a stay that runs out ends for good, even if the clock is set back" {
+  with_server(() => {
+    connect_desk("desk")
+    token = connect_guest("ann", "201")
+    move_clock(27h)
+    wait(2s)
+    expect receive("ann") == "BYE checked_out"
+
+    move_clock(-27h)
+    expect send("ann-again", "GUEST {token}") == "BYE bad_token"
   })
 }

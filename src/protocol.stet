@@ -1,9 +1,11 @@
-// Parses the lines that clients send. README.md describes the protocol.
+// Parses requests, and writes notices. README.md describes the protocol.
 import time
+import ./building { desk_name }
+import ./calls { CallId, Callee, Dial, Progress }
 import ./names { Name }
 import ./refusal { Goodbye, Refusal }
 
-pub type Request = ping | manage(Management)
+pub type Request = ping | call(Dial) | hang_up(CallId) | manage(Management)
 
 // What only the front desk may ask for.
 pub type Management =
@@ -16,6 +18,9 @@ pub fn parse(line: [u8]) -> Request {
   text = line.utf8() else fail Goodbye.unknown_command
   match text.split(' ').list()[..] {
     ["PING"] => :ping
+    ["CALL", callee] => :call(Dial { callee: parse_callee(callee), step_free: false })
+    ["CALL", callee, "step-free"] => :call(Dial { callee: parse_callee(callee), step_free: true })
+    ["HANGUP", id] => :hang_up(id)
     ["CHECKIN", apartment, until] => :manage(:check_in(parse_name(apartment), parse_time(until)))
     ["CHECKOUT", apartment] => :manage(:check_out(parse_name(apartment)))
     ["UNTIL", apartment, until] => :manage(:move_end(parse_name(apartment), parse_time(until)))
@@ -25,8 +30,37 @@ pub fn parse(line: [u8]) -> Request {
   }
 }
 
-fn is_verb(word: Str) -> Bool { word is "PING" | "CHECKIN" | "CHECKOUT" | "UNTIL" | "STAYS" }
+fn is_verb(word: Str) -> Bool {
+  word is "PING" | "CALL" | "HANGUP" | "CHECKIN" | "CHECKOUT" | "UNTIL" | "STAYS"
+}
 
 fn parse_name(word: Str) -> Name { Name.of(word) else fail Refusal.bad_arguments }
 
 fn parse_time(word: Str) -> Moment { time.parse(word) else fail Refusal.bad_arguments }
+
+fn parse_callee(word: Str) -> Callee {
+  if word == desk_name { :desk } else { :apartment(parse_name(word)) }
+}
+
+// A line that a client gets without having asked.
+pub type Notice =
+  | ring(id: CallId, panel: Name, dial: Dial)
+  | quiet(id: CallId)
+  | progress(id: CallId, progress: Progress)
+
+pub fn Notice.line(self) -> Text {
+  match self {
+    :ring(id, panel, dial) => "RING {id} {panel} {describe_dial(dial)}"
+    :quiet(id) => "QUIET {id}"
+    :progress(id, progress) => "{progress.name.upper_ascii()} {id}"
+  }
+}
+
+fn describe_dial(dial: Dial) -> Text {
+  callee: Text = match dial.callee {
+    :apartment(name) => name
+    :desk => desk_name
+  }
+
+  if dial.step_free { "{callee} step-free" } else { callee }
+}

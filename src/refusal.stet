@@ -3,6 +3,8 @@ pub type Refusal =
   | bad_arguments      // An argument is missing, extra or malformed.
   | not_allowed        // The command is for another kind of device.
   | no_such_apartment  // The plan has no such apartment.
+  | in_a_call          // The panel has a call already.
+  | no_such_call       // The call is over, or is somebody else's.
   | occupied           // The apartment already has a guest.
   | vacant             // The apartment has no guest.
   | past               // The stay would already be over.
@@ -14,4 +16,5 @@ pub type Goodbye =
   | too_long         // A line was over the limit.
   | checked_out      // The guest's stay is over.
   | replaced         // A newer connection has taken this one's place.
+  | too_slow         // The client has left too many notices unread.
   | unavailable      // The relay is full, shutting down or failing.

@@ -2,14 +2,16 @@
 // which is dropped if the function fails.
 import ./building { Building }
 import ./desk
-import ./protocol { Request }
+import ./protocol { Notice, Request }
 import ./refusal { Refusal }
 import ./sessions { Party, SessionId }
 import ./state { State }
+import ./switchboard
 
 // Returns the reply.
 pub fn join(edit state: State, session: SessionId, party: Party, now: Moment) -> Text {
   state.sessions.open(session, party, now)
+  switchboard.ring_newcomer(edit state, session, party.line())
   match state.identify(session, now) {
     :panel(name) => "OK {name}"
     :guest(guest) => "OK {guest.apartment}"
@@ -17,7 +19,10 @@ pub fn join(edit state: State, session: SessionId, party: Party, now: Moment) ->
   }
 }
 
-pub fn leave(edit state: State, session: SessionId) { state.sessions.close(session) }
+pub fn leave(edit state: State, session: SessionId) {
+  switchboard.hang_up_all(edit state, session)
+  state.sessions.close(session)
+}
 
 // Returns the reply.
 pub fn run(
@@ -29,6 +34,17 @@ pub fn run(
 ) -> Text {
   match (state.identify(session, now), request) {
     (_, :ping) => "OK"
+    (:panel(panel), :call(dial)) => {
+      if dial.callee is :apartment(name) and building.area_of_apartment(name) is none {
+        fail Refusal.no_such_apartment
+      }
+
+      "OK {switchboard.place_call(edit state, session, panel, dial, now)}"
+    }
+    (_, :hang_up(id)) => {
+      switchboard.hang_up(edit state, session, id)
+      "OK"
+    }
     (:desk, :manage(management)) => desk.run(edit state, building, management, now)
     else => fail Refusal.not_allowed
   }
@@ -37,5 +53,12 @@ pub fn run(
 // Whether the session has something to be told without having asked.
 pub fn has_news(state: State, session: SessionId, now: Moment) -> Bool {
   _ = state.identify(session, now) catch _ { return true }
-  false
+  state.sessions.unread_count(session) > 0
+}
+
+// Every notice leaves through here, so one that was queued before a checkout is never sent after
+// it.
+pub fn collect_news(edit state: State, session: SessionId, now: Moment) -> List<Notice> {
+  _ = state.identify(session, now)
+  state.sessions.take_notices(session)
 }

@@ -1,15 +1,18 @@
-// The devices that are signed in. None of this is saved.
+// The devices that are signed in, and what each has yet to be told. None of this is saved.
 import server/store
 import ./names { Name }
+import ./protocol { Notice }
 import ./refusal { Goodbye }
 import ./stays { Guest }
+
+const max_unread_notices = 4_096
 
 pub type SessionId = distinct Int
 
 // Who is at the other end of a connection.
 pub type Party = panel(Name) | guest(Guest) | desk
 
-// The devices that stand in for each other, as the handsets of one apartment do.
+// The devices that ring together, as the handsets of one apartment do.
 pub type Line = panel(Name) | apartment(Name) | desk
 
 pub fn Party.line(self) -> Line {
@@ -26,7 +29,7 @@ table max_sessions(line: Line) -> Int {
   :desk         => 32
 }
 
-fn Line.key(self) -> Text { "{self}" }
+pub fn Line.key(self) -> Text { "{self}" }
 
 // A session with a `goodbye` is over, and is only waiting for its connection to close.
 data Session { party: Party, since: Moment, goodbye: Goodbye? = none }
@@ -41,6 +44,7 @@ SessionIndexes is store.Indexes<SessionId, Session> {
 
 pub type Sessions {
   by_id: store.Table<SessionId, Session, store.Unsaved, SessionIndexes> = store.Table(),
+  unread: store.Table<(SessionId, Int), Notice, store.Unsaved> = store.Table(),
 }
 
 pub Sessions is store.Tables
@@ -64,11 +68,38 @@ fn Sessions.dismiss(edit self, id: SessionId, goodbye: Goodbye) {
   _ = @by_id.update(id, session => { session.goodbye = goodbye })
 }
 
-pub fn Sessions.close(edit self, id: SessionId) { @by_id.remove(id) }
+pub fn Sessions.close(edit self, id: SessionId) {
+  _ = @take_notices(id)
+  @by_id.remove(id)
+}
 
 // Returns who signed in. That may be a guest who has since left, so ask `State.identify`.
 pub fn Sessions.signed_in_as(self, id: SessionId) -> Party fails Goodbye {
   session = @by_id.get(id) else panic("a session is open for as long as its connection")
   if session.goodbye is some(goodbye) { fail goodbye }
   session.party
+}
+
+// ## Notices
+
+pub fn Sessions.tell(edit self, id: SessionId, notice: Notice) {
+  position = @unread_count(id)
+  if position >= max_unread_notices { return @dismiss(id, :too_slow) }
+  @unread.insert((id, position), notice)
+}
+
+pub fn Sessions.tell_line(edit self, line: Line, notice: Notice) {
+  for id in @on_line(line) { @tell(id, notice) }
+}
+
+pub fn Sessions.unread_count(self, id: SessionId) -> Int { @unread.count_under(id) }
+
+pub fn Sessions.take_notices(edit self, id: SessionId) -> List<Notice> {
+  var notices = List<Notice>()
+  for (key, notice) in @unread.all().under(id).to_list() {
+    @unread.remove(key)
+    notices.push(notice)
+  }
+
+  notices
 }

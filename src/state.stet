@@ -1,11 +1,26 @@
 // The state that all connections share.
 import server/saved_state
 import server/store
+import ./calls { Call, CallId }
 import ./refusal { Goodbye }
 import ./sessions { Party, SessionId, Sessions }
 import ./stays { Stays }
 
-pub data State { stays: Stays = Stays(), sessions: Sessions = Sessions() }
+pub data CallIndexes { participant: store.Index<SessionId>, ringing_line: store.Index<Text> }
+
+pub CallIndexes is store.Indexes<CallId, Call> {
+  fn add_keys(edit self, _id: CallId, call: Call) {
+    for session in call.participants() { @participant.add(session) }
+    if call.ringing_line() is some(line) { @ringing_line.add(line.key()) }
+  }
+}
+
+pub data State {
+  stays: Stays = Stays(),
+  sessions: Sessions = Sessions(),
+  calls: store.Table<CallId, Call, store.Unsaved, CallIndexes> = store.Table(),
+}
+
 pub State is store.Tables
 
 pub const database = saved_state.Database<State>.new()

@@ -93,6 +93,15 @@ pub fn Stays.move_end(edit self, apartment: Name, until: Moment, now: Moment) {
   @by_apartment.put(apartment, Stay { ..stay, until })
 }
 
+// This makes their ends final, even if the clock is later set back.
+pub fn Stays.remove_ended(edit self, now: Moment) {
+  claim readmits_nobody(old self, self)
+
+  for (apartment, stay) in @by_apartment.all().to_list() {
+    if stay.until <= now { @by_apartment.remove(apartment) }
+  }
+}
+
 // Returns each occupied apartment, and when its stay ends.
 pub fn Stays.list(self, now: Moment) -> List<(Name, Moment)> {
   @by_apartment.all().to_list().filter_map(((apartment, stay)) => if now < stay.until {

@@ -66,16 +66,24 @@ fn converse(edit connection: listener.Connection, site: Site) {
   }
 }
 
-// Waits for the client's next line, and fails if its session ends first.
+// Sends the session's notices until the client's next line arrives, and fails if the session ends.
 fn next_line(edit connection: listener.Connection, session: SessionId) -> List<u8> {
   loop {
     now = Clock.now()
-    news = database.watch(state => relay.has_news(state, session, now))
-    if news.is_due() { _ = database.state().identify(session, now) }
+    if relay.has_news(database.state(), session, now) { send_news(edit connection, session) }
 
+    news = database.watch(state => relay.has_news(state, session, now))
     connection.mark_idle()
     return connection.read_line_or(max_line_size, news.key, () => news.is_due()) else continue
   }
+}
+
+fn send_news(edit connection: listener.Connection, session: SessionId) {
+  notices = database.change(
+    rules.no_caller(),
+    (state, tx) => relay.collect_news(edit state, session, tx.now),
+  )
+  connection.send(notices.map(notice => "{notice.line()}\n").join(""))
 }
 
 fn respond(building: Building, session: SessionId, line: [u8]) -> Text {
