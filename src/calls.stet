@@ -1,10 +1,12 @@
 // One call, from dialing to hanging up. A call is never told whether the apartment has a guest, so
 // one to an empty apartment goes exactly as one that nobody picks up.
 import ./names { Name }
+import ./refusal { Refusal }
 import ./sessions { Line, SessionId }
 import ./timing
 
 const ring_time = 30s
+const talk_time = 3m
 
 pub type CallId = Text
 
@@ -20,7 +22,7 @@ pub fn Callee.line(self) -> Line {
 // What a visitor asks for.
 pub data Dial { callee: Callee, step_free: Bool }
 
-pub type Stage = ringing | over
+pub type Stage = ringing | declined | talking(answerer: SessionId) | over
 
 pub type Call {
   pub readonly visitor: SessionId,
@@ -36,11 +38,12 @@ pub fn Call.new(visitor: SessionId, panel: Name, dial: Dial, now: Moment) -> Cal
 }
 
 // All that the visitor is told about how their call is going.
-pub type Progress = calling | transferred | ended
+pub type Progress = calling | transferred | answered | ended
 
 pub fn Call.progress(self) -> Progress {
   match @stage {
-    :ringing => if @callee == @dial.callee { :calling } else { :transferred }
+    :ringing | :declined => if @callee == @dial.callee { :calling } else { :transferred }
+    :talking(_) => :answered
     :over => :ended
   }
 }
@@ -49,16 +52,54 @@ pub fn Call.ringing_line(self) -> Line? {
   if @stage is :ringing { @callee.line() } else { none }
 }
 
-pub fn Call.participants(self) -> List<SessionId> { [@visitor] }
+pub fn Call.participants(self) -> List<SessionId> {
+  if @stage is :talking(answerer) { [@visitor, answerer] } else { [@visitor] }
+}
+
+// Returns who hears what this session says.
+pub fn Call.other_end(self, session: SessionId) -> SessionId {
+  if not @participants().has(session) { fail Refusal.no_such_call }
+  :talking(answerer) = @stage else fail Refusal.not_answered
+  if session == answerer { @visitor } else { answerer }
+}
+
+pub fn Call.answer(edit self, session: SessionId, line: Line, now: Moment) {
+  // Only a device that's ringing can answer, and only the first to try.
+  claim succeeds == (old @stage is :ringing and line == @callee.line())
+  claim if succeeds { @stage == :talking(session) }
+
+  if @ringing_line() != line { fail Refusal.no_such_call }
+  @stage = :talking(session)
+  @since = now
+}
+
+// Stops the ringing, but leaves the call to time out.
+pub fn Call.decline(edit self, line: Line) {
+  // The visitor sees no change, and the call times out just when it would have.
+  claim @progress() == (old self).progress()
+  claim every now: Moment { @is_overdue(now) == (old self).is_overdue(now) }
+
+  if @ringing_line() != line { fail Refusal.no_such_call }
+  @stage = :declined
+}
 
 pub fn Call.end(edit self) { @stage = :over }
 
-pub fn Call.is_overdue(self, now: Moment) -> Bool { not timing.is_within(ring_time, @since, now) }
+pub fn Call.is_overdue(self, now: Moment) -> Bool {
+  limit = if @stage is :talking(_) { talk_time } else { ring_time }
+  not timing.is_within(limit, @since, now)
+}
 
 // An apartment's unanswered call goes to the desk, and any other call ends.
 pub fn Call.time_out(edit self, now: Moment) {
-  if @callee is :apartment(_) and @stage is :ringing {
+  // That goes by what the visitor has seen, so it's the same for a call that was declined.
+  claim if (old self).progress() is :calling and @dial.callee is :apartment(_) {
+    @progress() is :transferred and @ringing_line() == :desk and @since == now
+  }
+
+  if @callee is :apartment(_) and @stage is :ringing | :declined {
     @callee = :desk
+    @stage = :ringing
     @since = now
   } else {
     @end()

@@ -213,3 +213,19 @@ test "a stay that runs out ends for good, even if the clock is set back" {
     expect send("ann-again", "GUEST {token}") == "BYE bad_token"
   })
 }
+
+test "when several handsets answer at once, just one gets the call" {
+  with_server(() => {
+    connect_desk("desk")
+    connect_panel("gate")
+    token = connect_guest("phone", "201")
+    expect send("tablet", "GUEST {token}") == "OK 201"
+    id = call("gate", "201")
+
+    heard =
+      simulate(only: [], () => tasks.map(["phone", "tablet"], name => send(name, "ANSWER {id}")))
+    expect heard.count(text => text.lines().has("OK")) == 1
+    expect heard.count(text => text.lines().has("ERR no_such_call")) == 1
+    expect receive("gate") == "ANSWERED {id}"
+  })
+}

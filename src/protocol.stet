@@ -5,7 +5,17 @@ import ./calls { CallId, Callee, Dial, Progress }
 import ./names { Name }
 import ./refusal { Goodbye, Refusal }
 
-pub type Request = ping | call(Dial) | hang_up(CallId) | manage(Management)
+// With a control character, such as CR, speech could pass for a line from the relay itself.
+pub type Speech = Text where not it.is_empty() and not it.chars.any(c => c.is_unsafe_to_print())
+
+pub type Request =
+  | ping
+  | call(Dial)
+  | answer(CallId)
+  | decline(CallId)
+  | say(id: CallId, speech: Speech)
+  | hang_up(CallId)
+  | manage(Management)
 
 // What only the front desk may ask for.
 pub type Management =
@@ -14,29 +24,35 @@ pub type Management =
   | move_end(apartment: Name, until: Moment)
   | list_stays
 
+const verbs: [Str] = [
+  "PING", "CALL", "ANSWER", "DECLINE", "SAY", "HANGUP", "CHECKIN", "CHECKOUT", "UNTIL", "STAYS",
+]
+
 pub fn parse(line: [u8]) -> Request {
   text = line.utf8() else fail Goodbye.unknown_command
-  match text.split(' ').list()[..] {
+  words = text.split(' ').list()
+  match words[..] {
     ["PING"] => :ping
     ["CALL", callee] => :call(Dial { callee: parse_callee(callee), step_free: false })
     ["CALL", callee, "step-free"] => :call(Dial { callee: parse_callee(callee), step_free: true })
+    ["ANSWER", id] => :answer(id)
+    ["DECLINE", id] => :decline(id)
+    ["SAY", id, ..] => :say(id, parse_speech(words[2..].join(" ")))
     ["HANGUP", id] => :hang_up(id)
     ["CHECKIN", apartment, until] => :manage(:check_in(parse_name(apartment), parse_time(until)))
     ["CHECKOUT", apartment] => :manage(:check_out(parse_name(apartment)))
     ["UNTIL", apartment, until] => :manage(:move_end(parse_name(apartment), parse_time(until)))
     ["STAYS"] => :manage(:list_stays)
-    [verb, ..] if is_verb(verb) => fail Refusal.bad_arguments
+    [verb, ..] if verbs.has(verb) => fail Refusal.bad_arguments
     else => fail Goodbye.unknown_command
   }
-}
-
-fn is_verb(word: Str) -> Bool {
-  word is "PING" | "CALL" | "HANGUP" | "CHECKIN" | "CHECKOUT" | "UNTIL" | "STAYS"
 }
 
 fn parse_name(word: Str) -> Name { Name.of(word) else fail Refusal.bad_arguments }
 
 fn parse_time(word: Str) -> Moment { time.parse(word) else fail Refusal.bad_arguments }
+
+fn parse_speech(text: Str) -> Speech { Speech.of(text) else fail Refusal.bad_arguments }
 
 fn parse_callee(word: Str) -> Callee {
   if word == desk_name { :desk } else { :apartment(parse_name(word)) }
@@ -47,10 +63,12 @@ pub type Notice =
   | ring(id: CallId, panel: Name, dial: Dial)
   | quiet(id: CallId)
   | progress(id: CallId, progress: Progress)
+  | hear(id: CallId, speech: Speech)
 
 pub fn Notice.line(self) -> Text {
   match self {
     :ring(id, panel, dial) => "RING {id} {panel} {describe_dial(dial)}"
+    :hear(id, speech) => "HEAR {id} {speech}"
     :quiet(id) => "QUIET {id}"
     :progress(id, progress) => "{progress.name.upper_ascii()} {id}"
   }

@@ -5,6 +5,8 @@ pub type Refusal =
   | no_such_apartment  // The plan has no such apartment.
   | in_a_call          // The panel has a call already.
   | no_such_call       // The call is over, or is somebody else's.
+  | not_answered       // Nobody has picked up yet.
+  | congested          // The other end hasn't read what was said before.
   | occupied           // The apartment already has a guest.
   | vacant             // The apartment has no guest.
   | past               // The stay would already be over.

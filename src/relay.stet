@@ -32,22 +32,26 @@ pub fn run(
   request: Request,
   now: Moment,
 ) -> Text {
-  match (state.identify(session, now), request) {
-    (_, :ping) => "OK"
+  party = state.identify(session, now)
+  match (party, request) {
+    (_, :ping) => {}
     (:panel(panel), :call(dial)) => {
       if dial.callee is :apartment(name) and building.area_of_apartment(name) is none {
         fail Refusal.no_such_apartment
       }
 
-      "OK {switchboard.place_call(edit state, session, panel, dial, now)}"
+      return "OK {switchboard.place_call(edit state, session, panel, dial, now)}"
     }
-    (_, :hang_up(id)) => {
-      switchboard.hang_up(edit state, session, id)
-      "OK"
-    }
-    (:desk, :manage(management)) => desk.run(edit state, building, management, now)
+    (:guest(_) | :desk, :answer(id)) =>
+      switchboard.answer(edit state, session, party.line(), id, now)
+    (:guest(_) | :desk, :decline(id)) => switchboard.decline(edit state, party.line(), id)
+    (_, :say(id, speech)) => switchboard.say(edit state, session, id, speech)
+    (_, :hang_up(id)) => switchboard.hang_up(edit state, session, id)
+    (:desk, :manage(management)) => return desk.run(edit state, building, management, now)
     else => fail Refusal.not_allowed
   }
+
+  "OK"
 }
 
 // Whether the session has something to be told without having asked.

@@ -2,10 +2,13 @@
 import codec
 import ./calls { Call, CallId, Dial }
 import ./names { Name }
-import ./protocol { Notice }
+import ./protocol { Notice, Speech }
 import ./refusal { Refusal }
 import ./sessions { Line, SessionId }
 import ./state { State }
+
+// Speech is refused well before a session's own limit, so nobody can talk a device off the relay.
+const max_unread_for_speech = 256
 
 pub fn place_call(
   edit state: State,
@@ -21,6 +24,21 @@ pub fn place_call(
   state.sessions.tell_line(dial.callee.line(), ring_notice(id, call))
   state.calls.insert(id, call)
   id
+}
+
+pub fn answer(edit state: State, session: SessionId, line: Line, id: CallId, now: Moment) {
+  change_call(edit state, id, call => call.answer(session, line, now))
+}
+
+pub fn decline(edit state: State, line: Line, id: CallId) {
+  change_call(edit state, id, call => call.decline(line))
+}
+
+pub fn say(edit state: State, session: SessionId, id: CallId, speech: Speech) {
+  call = state.calls.get(id) else fail Refusal.no_such_call
+  hearer = call.other_end(session)
+  if state.sessions.unread_count(hearer) >= max_unread_for_speech { fail Refusal.congested }
+  state.sessions.tell(hearer, :hear(id, speech))
 }
 
 pub fn hang_up(edit state: State, session: SessionId, id: CallId) {

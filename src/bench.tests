@@ -1,0 +1,76 @@
+// The relay without its network or disk. Devices go by name, and time only moves in `wait`.
+import ./building { Building }
+import ./helpers
+import ./protocol
+import ./refusal { Goodbye, Refusal }
+import ./relay
+import ./secrets
+import ./sessions { Party, SessionId }
+import ./state { State }
+import ./switchboard
+
+pub data Bench {
+  building: Building,
+  state: State = State {},
+  now: Moment = Moment.epoch(),
+  devices: Map<Text, SessionId> = Map(),
+}
+
+// The example building, with the desk and every panel signed in.
+pub fn Bench.new() -> Bench {
+  building = helpers.example_building()
+  var bench = Bench { building }
+  bench.connect("desk", :desk)
+  for panel in Set.of(building.doors.values().map(door => door.panel_name())) {
+    bench.connect(panel, :panel(panel))
+  }
+
+  bench
+}
+
+pub fn Bench.connect(edit self, device: Str, party: Party) {
+  session = SessionId(Random.below(Int.max_value()))
+  _ = relay.join(edit @state, session, party, @now)
+  @devices[device] = session
+}
+
+// Checks a guest in, and signs in their handset.
+pub fn Bench.check_in(edit self, device: Str, apartment: Str, length: Duration = 24h) {
+  token = @ask("desk", "CHECKIN {apartment} {@now + length}")
+  guest = @state.stays.holder_of(secrets.hash(token)) else panic("the token doesn't work")
+  @connect(device, :guest(guest))
+}
+
+// Returns the reply. As in the store, a request that fails changes nothing.
+pub fn Bench.send(edit self, device: Str, line: Str) -> Text {
+  var draft = copy @state
+  reply = relay.run(edit draft, @building, @devices[device], protocol.parse(line), @now) catch e {
+    return match e {
+      Goodbye(reason) => "BYE {reason.name}"
+      Refusal(reason) => "ERR {reason.name}"
+    }
+  }
+
+  @state = draft
+  reply
+}
+
+// Sends a request that has to succeed, and returns what follows the OK.
+pub fn Bench.ask(edit self, device: Str, line: Str) -> ignorable Text {
+  reply = @send(device, line)
+  expect reply.starts_with("OK")
+  reply.trim_prefix("OK").trim()
+}
+
+pub fn Bench.hears(edit self, device: Str) -> Text {
+  notices = relay.collect_news(edit @state, @devices[device], @now) catch e {
+    return "BYE {e.name}"
+  }
+
+  notices.map(notice => notice.line()).join("\n")
+}
+
+pub fn Bench.wait(edit self, time: Duration) {
+  @now += time
+  switchboard.time_out_calls(edit @state, @now)
+}

@@ -1,0 +1,23 @@
+test "an apartment's ninth handset replaces its oldest" {
+  var sessions = Sessions()
+  party = Party.guest(Guest { apartment: "201", stay_number: 1 })
+  for age in reverse 0..9 {
+    sessions.open(SessionId(age), party, Moment.epoch() - 1s * age)
+  }
+
+  expect sessions.signed_in_as(SessionId(8)) fails :replaced
+  for age in 0..8 { expect sessions.signed_in_as(SessionId(age)) == party }
+}
+
+test "a session that never reads is ended, and leaves nothing behind" {
+  var sessions = Sessions()
+  id = SessionId(1)
+  sessions.open(id, :desk, Moment.epoch())
+  for _ in 0..=max_unread_notices { sessions.tell_line(:desk, :quiet("call")) }
+  expect sessions.signed_in_as(id) fails :too_slow
+
+  sessions.close(id)
+  expect sessions.unread.size() == 0 and sessions.by_id.size() == 0
+}
+
+expect Line.panel("101").key() != Line.apartment("101").key()
