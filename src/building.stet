@@ -91,3 +91,5 @@ pub fn Building.area_of_apartment(self, apartment: Name) -> Name? {
 }
 
 pub fn Building.area_of_panel(self, panel: Name) -> Name? { @panel_areas.get(panel) }
+
+pub fn Building.has_place(self, name: Name) -> Bool { @area_numbers.has(name) or @doors.has(name) }

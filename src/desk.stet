@@ -23,6 +23,21 @@ pub fn run(edit state: State, building: Building, request: Management, now: Mome
       "OK"
     }
     :list_stays => listing(state.stays.list(now).map(((apartment, until)) => "{apartment}={until}"))
+    :close(place) => {
+      if not building.has_place(place) { fail Refusal.no_such_place }
+      if not state.closures.has(place) { state.closures.insert(place, now) }
+      "OK"
+    }
+    :reopen(place) => {
+      // A place that's closed may since have been taken out of the plan.
+      if not building.has_place(place) and not state.closures.has(place) {
+        fail Refusal.no_such_place
+      }
+
+      state.closures.remove(place)
+      "OK"
+    }
+    :list_closures => listing(state.closures.all().map(row => "{row.key()}={row.value()}"))
   }
 }
 

@@ -112,12 +112,18 @@ test "a checkout disconnects the guest's handsets, and their token stops working
   })
 }
 
-test "only the desk manages stays" {
+test "only the desk manages stays and closures" {
   with_server(() => {
     connect_desk("desk")
     connect_panel("gate")
     _ = connect_guest("ann", "201")
-    for line in ["STAYS", "CHECKOUT 201", "UNTIL 201 {tomorrow}", "CHECKIN 202 {tomorrow}"] {
+    for line in [
+      "STAYS",
+      "CHECKOUT 201",
+      "UNTIL 201 {tomorrow}",
+      "CHECKIN 202 {tomorrow}",
+      "CLOSE lobby",
+    ] {
       expect send("ann", line) == "ERR not_allowed" and send("gate", line) == "ERR not_allowed"
     }
   })

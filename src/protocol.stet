@@ -23,9 +23,13 @@ pub type Management =
   | check_out(apartment: Name)
   | move_end(apartment: Name, until: Moment)
   | list_stays
+  | close(place: Name)
+  | reopen(place: Name)
+  | list_closures
 
 const verbs: [Str] = [
   "PING", "CALL", "ANSWER", "DECLINE", "SAY", "HANGUP", "CHECKIN", "CHECKOUT", "UNTIL", "STAYS",
+  "CLOSE", "REOPEN", "CLOSURES",
 ]
 
 pub fn parse(line: [u8]) -> Request {
@@ -43,6 +47,9 @@ pub fn parse(line: [u8]) -> Request {
     ["CHECKOUT", apartment] => :manage(:check_out(parse_name(apartment)))
     ["UNTIL", apartment, until] => :manage(:move_end(parse_name(apartment), parse_time(until)))
     ["STAYS"] => :manage(:list_stays)
+    ["CLOSE", place] => :manage(:close(parse_name(place)))
+    ["REOPEN", place] => :manage(:reopen(parse_name(place)))
+    ["CLOSURES"] => :manage(:list_closures)
     [verb, ..] if verbs.has(verb) => fail Refusal.bad_arguments
     else => fail Goodbye.unknown_command
   }

@@ -3,6 +3,7 @@ pub type Refusal =
   | bad_arguments      // An argument is missing, extra or malformed.
   | not_allowed        // The command is for another kind of device.
   | no_such_apartment  // The plan has no such apartment.
+  | no_such_place      // The plan has no such door or area.
   | in_a_call          // The panel has a call already.
   | no_such_call       // The call is over, or is somebody else's.
   | not_answered       // Nobody has picked up yet.

@@ -2,6 +2,7 @@
 import server/saved_state
 import server/store
 import ./calls { Call, CallId }
+import ./names { Name }
 import ./refusal { Goodbye }
 import ./sessions { Party, SessionId, Sessions }
 import ./stays { Stays }
@@ -17,6 +18,7 @@ pub CallIndexes is store.Indexes<CallId, Call> {
 
 pub data State {
   stays: Stays = Stays(),
+  closures: store.Table<Name, Moment> = store.Table(),  // When each door or area was closed.
   sessions: Sessions = Sessions(),
   calls: store.Table<CallId, Call, store.Unsaved, CallIndexes> = store.Table(),
 }
@@ -29,6 +31,8 @@ pub State is saved_state.Stored {
   // Each part keeps its tables private, and enforces its own rules.
   fn rules(_before: State, _after: State, edit _tx: saved_state.Tx) {}
 }
+
+pub fn State.closed(self) -> Set<Name> { Set.of(@closures.all().keys()) }
 
 // Returns who a session speaks for now. A connection can outlast a stay, so this is asked before
 // every request and every delivery.
