@@ -83,6 +83,20 @@ pub fn Call.decline(edit self, line: Line) {
   @stage = :declined
 }
 
+// Ends the call with a yes. The host may ask for a step-free route on the visitor's behalf.
+pub fn Call.approve(edit self, session: SessionId, line: Line, step_free: Bool) {
+  // Only a device that's ringing, or the one that answered, can approve.
+  claim succeeds
+    == ((old @stage is :ringing and line == @callee.line()) or old @stage == :talking(session))
+  claim if succeeds {
+    @stage is :over and @dial.step_free == (old @dial.step_free or step_free)
+  }
+
+  if @ringing_line() != line and @stage != :talking(session) { fail Refusal.no_such_call }
+  if step_free { @dial.step_free = true }
+  @end()
+}
+
 pub fn Call.end(edit self) { @stage = :over }
 
 pub fn Call.is_overdue(self, now: Moment) -> Bool {

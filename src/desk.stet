@@ -1,6 +1,6 @@
 // The front desk's own commands.
 import ./building { Building }
-import ./protocol { Management }
+import ./protocol { Management, listing }
 import ./refusal { Refusal }
 import ./secrets
 import ./state { State }
@@ -22,7 +22,8 @@ pub fn run(edit state: State, building: Building, request: Management, now: Mome
       state.stays.move_end(apartment, until, now)
       "OK"
     }
-    :list_stays => listing(state.stays.list(now).map(((apartment, until)) => "{apartment}={until}"))
+    :list_stays =>
+      listing("OK", state.stays.list(now).map(((apartment, until)) => "{apartment}={until}"))
     :close(place) => {
       if not building.has_place(place) { fail Refusal.no_such_place }
       if not state.closures.has(place) { state.closures.insert(place, now) }
@@ -37,12 +38,6 @@ pub fn run(edit state: State, building: Building, request: Management, now: Mome
       state.closures.remove(place)
       "OK"
     }
-    :list_closures => listing(state.closures.all().map(row => "{row.key()}={row.value()}"))
+    :list_closures => listing("OK", state.closures.all().map(row => "{row.key()}={row.value()}"))
   }
-}
-
-fn listing(words: [Text]) -> Text {
-  var reply = "OK"
-  for word in words { reply.add(" {word}") }
-  reply
 }

@@ -4,9 +4,12 @@ import ./building { desk_name }
 import ./calls { CallId, Callee, Dial, Progress }
 import ./names { Name }
 import ./refusal { Goodbye, Refusal }
+import ./visits { Pass }
 
 // With a control character, such as CR, speech could pass for a line from the relay itself.
 pub type Speech = Text where not it.is_empty() and not it.chars.any(c => c.is_unsafe_to_print())
+
+pub data Approval { id: CallId, step_free: Bool }
 
 pub type Request =
   | ping
@@ -15,6 +18,8 @@ pub type Request =
   | decline(CallId)
   | say(id: CallId, speech: Speech)
   | hang_up(CallId)
+  | approve(Approval)
+  | show_pass(code: Text)
   | manage(Management)
 
 // What only the front desk may ask for.
@@ -28,8 +33,8 @@ pub type Management =
   | list_closures
 
 const verbs: [Str] = [
-  "PING", "CALL", "ANSWER", "DECLINE", "SAY", "HANGUP", "CHECKIN", "CHECKOUT", "UNTIL", "STAYS",
-  "CLOSE", "REOPEN", "CLOSURES",
+  "PING", "CALL", "ANSWER", "DECLINE", "SAY", "HANGUP", "APPROVE", "PASS", "CHECKIN", "CHECKOUT",
+  "UNTIL", "STAYS", "CLOSE", "REOPEN", "CLOSURES",
 ]
 
 pub fn parse(line: [u8]) -> Request {
@@ -43,6 +48,9 @@ pub fn parse(line: [u8]) -> Request {
     ["DECLINE", id] => :decline(id)
     ["SAY", id, ..] => :say(id, parse_speech(words[2..].join(" ")))
     ["HANGUP", id] => :hang_up(id)
+    ["APPROVE", id] => :approve(Approval { id, step_free: false })
+    ["APPROVE", id, "step-free"] => :approve(Approval { id, step_free: true })
+    ["PASS", code] => :show_pass(code)
     ["CHECKIN", apartment, until] => :manage(:check_in(parse_name(apartment), parse_time(until)))
     ["CHECKOUT", apartment] => :manage(:check_out(parse_name(apartment)))
     ["UNTIL", apartment, until] => :manage(:move_end(parse_name(apartment), parse_time(until)))
@@ -71,11 +79,13 @@ pub type Notice =
   | quiet(id: CallId)
   | progress(id: CallId, progress: Progress)
   | hear(id: CallId, speech: Speech)
+  | passes(id: CallId, passes: List<Pass>)
 
 pub fn Notice.line(self) -> Text {
   match self {
     :ring(id, panel, dial) => "RING {id} {panel} {describe_dial(dial)}"
     :hear(id, speech) => "HEAR {id} {speech}"
+    :passes(id, passes) => pass_listing("PASSES {id}", passes)
     :quiet(id) => "QUIET {id}"
     :progress(id, progress) => "{progress.name.upper_ascii()} {id}"
   }
@@ -88,4 +98,14 @@ fn describe_dial(dial: Dial) -> Text {
   }
 
   if dial.step_free { "{callee} step-free" } else { callee }
+}
+
+pub fn listing(heading: Str, words: [Text]) -> Text {
+  var line: Text = heading
+  for word in words { line.add(" {word}") }
+  line
+}
+
+pub fn pass_listing(heading: Str, passes: [Pass]) -> Text {
+  listing(heading, passes.map(pass => "{pass.door}={pass.code}"))
 }

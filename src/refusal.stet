@@ -8,6 +8,8 @@ pub type Refusal =
   | no_such_call       // The call is over, or is somebody else's.
   | not_answered       // Nobody has picked up yet.
   | congested          // The other end hasn't read what was said before.
+  | no_route           // Every way there is closed, or has steps that the visitor can't take.
+  | denied             // The pass doesn't open a door at this panel now.
   | occupied           // The apartment already has a guest.
   | vacant             // The apartment has no guest.
   | past               // The stay would already be over.

@@ -1,12 +1,16 @@
 // What the relay does for a session. Nothing here waits. Each function edits a draft of the State,
 // which is dropped if the function fails.
+import ./admission
 import ./building { Building }
 import ./desk
+import ./names { Name }
 import ./protocol { Notice, Request }
 import ./refusal { Refusal }
+import ./secrets
 import ./sessions { Party, SessionId }
 import ./state { State }
 import ./switchboard
+import ./visits { Host }
 
 // Returns the reply.
 pub fn join(edit state: State, session: SessionId, party: Party, now: Moment) -> Text {
@@ -32,22 +36,59 @@ pub fn run(
   request: Request,
   now: Moment,
 ) -> Text {
-  party = state.identify(session, now)
-  match (party, request) {
+  match (state.identify(session, now), request) {
     (_, :ping) => {}
-    (:panel(panel), :call(dial)) => {
+    (_, :say(id, speech)) => switchboard.say(edit state, session, id, speech)
+    (_, :hang_up(id)) => switchboard.hang_up(edit state, session, id)
+    (:desk, :manage(management)) => return desk.run(edit state, building, management, now)
+    (:desk, _) => return run_for_host(edit state, building, session, :desk, request, now)
+    (:guest(guest), _) =>
+      return run_for_host(edit state, building, session, :guest(guest), request, now)
+    (:panel(panel), _) => return run_for_panel(edit state, building, session, panel, request, now)
+  }
+
+  "OK"
+}
+
+fn run_for_panel(
+  edit state: State,
+  building: Building,
+  session: SessionId,
+  panel: Name,
+  request: Request,
+  now: Moment,
+) -> Text {
+  match request {
+    :call(dial) => {
       if dial.callee is :apartment(name) and building.area_of_apartment(name) is none {
         fail Refusal.no_such_apartment
       }
 
-      return "OK {switchboard.place_call(edit state, session, panel, dial, now)}"
+      "OK {switchboard.place_call(edit state, session, panel, dial, now)}"
     }
-    (:guest(_) | :desk, :answer(id)) =>
-      switchboard.answer(edit state, session, party.line(), id, now)
-    (:guest(_) | :desk, :decline(id)) => switchboard.decline(edit state, party.line(), id)
-    (_, :say(id, speech)) => switchboard.say(edit state, session, id, speech)
-    (_, :hang_up(id)) => switchboard.hang_up(edit state, session, id)
-    (:desk, :manage(management)) => return desk.run(edit state, building, management, now)
+    :show_pass(code) => {
+      door = admission.show_pass(edit state, building, panel, secrets.hash(code), now)
+      "OPEN {door.name}"
+    }
+    else => fail Refusal.not_allowed
+  }
+}
+
+fn run_for_host(
+  edit state: State,
+  building: Building,
+  session: SessionId,
+  host: Host,
+  request: Request,
+  now: Moment,
+) -> Text {
+  match request {
+    :answer(id) => switchboard.answer(edit state, session, host.line(), id, now)
+    :decline(id) => switchboard.decline(edit state, host.line(), id)
+    :approve(approval) => {
+      doors = switchboard.approve(edit state, building, session, host, approval, now)
+      return protocol.listing("OK", doors)
+    }
     else => fail Refusal.not_allowed
   }
 

@@ -4,8 +4,10 @@ import server/store
 import ./calls { Call, CallId }
 import ./names { Name }
 import ./refusal { Goodbye }
+import ./secrets { Hash }
 import ./sessions { Party, SessionId, Sessions }
 import ./stays { Stays }
+import ./visits { Visit }
 
 pub data CallIndexes { participant: store.Index<SessionId>, ringing_line: store.Index<Text> }
 
@@ -16,9 +18,18 @@ pub CallIndexes is store.Indexes<CallId, Call> {
   }
 }
 
+pub data VisitIndexes { next_code: store.Index<Hash> }
+
+pub VisitIndexes is store.Indexes<CallId, Visit> {
+  fn add_keys(edit self, _id: CallId, visit: Visit) {
+    if visit.stubs.first() is some(next) { @next_code.add_unique(next.code_hash) }
+  }
+}
+
 pub data State {
   stays: Stays = Stays(),
   closures: store.Table<Name, Moment> = store.Table(),  // When each door or area was closed.
+  visits: store.Table<CallId, Visit, store.InMemory, VisitIndexes> = store.Table(),
   sessions: Sessions = Sessions(),
   calls: store.Table<CallId, Call, store.Unsaved, CallIndexes> = store.Table(),
 }

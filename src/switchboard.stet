@@ -1,11 +1,14 @@
 // Keeps the calls that are in progress, and tells each device what has happened to them.
 import codec
+import ./admission
+import ./building { Building }
 import ./calls { Call, CallId, Dial }
 import ./names { Name }
-import ./protocol { Notice, Speech }
+import ./protocol { Approval, Notice, Speech }
 import ./refusal { Refusal }
 import ./sessions { Line, SessionId }
 import ./state { State }
+import ./visits { Host }
 
 // Speech is refused well before a session's own limit, so nobody can talk a device off the relay.
 const max_unread_for_speech = 256
@@ -27,30 +30,53 @@ pub fn place_call(
 }
 
 pub fn answer(edit state: State, session: SessionId, line: Line, id: CallId, now: Moment) {
-  change_call(edit state, id, call => call.answer(session, line, now))
+  var call = find_call(state, id)
+  call.answer(session, line, now)
+  publish(edit state, id, call)
 }
 
 pub fn decline(edit state: State, line: Line, id: CallId) {
-  change_call(edit state, id, call => call.decline(line))
+  var call = find_call(state, id)
+  call.decline(line)
+  publish(edit state, id, call)
+}
+
+// Sends the visitor their passes and ends the call. The host is told only which doors they're for.
+pub fn approve(
+  edit state: State,
+  building: Building,
+  session: SessionId,
+  host: Host,
+  approval: Approval,
+  now: Moment,
+) -> List<Name> {
+  id = approval.id
+  var call = find_call(state, id)
+  call.approve(session, host.line(), approval.step_free)
+  passes = admission.admit(edit state, building, id, call, host, now)
+  state.sessions.tell(call.visitor, :passes(id, passes))
+  publish(edit state, id, call)
+  passes.map(pass => pass.door)
 }
 
 pub fn say(edit state: State, session: SessionId, id: CallId, speech: Speech) {
-  call = state.calls.get(id) else fail Refusal.no_such_call
-  hearer = call.other_end(session)
+  hearer = find_call(state, id).other_end(session)
   if state.sessions.unread_count(hearer) >= max_unread_for_speech { fail Refusal.congested }
   state.sessions.tell(hearer, :hear(id, speech))
 }
 
 pub fn hang_up(edit state: State, session: SessionId, id: CallId) {
-  change_call(edit state, id, call => {
-    if not call.participants().has(session) { fail Refusal.no_such_call }
-    call.end()
-  })
+  var call = find_call(state, id)
+  if not call.participants().has(session) { fail Refusal.no_such_call }
+  call.end()
+  publish(edit state, id, call)
 }
 
 pub fn hang_up_all(edit state: State, session: SessionId) {
   for (id, call) in state.calls.all_with_key(it => it.participant, session).to_list() {
-    apply(edit state, id, call, ending => ending.end())
+    var ended = call
+    ended.end()
+    publish(edit state, id, ended)
   }
 }
 
@@ -63,22 +89,20 @@ pub fn ring_newcomer(edit state: State, session: SessionId, line: Line) {
 
 pub fn time_out_calls(edit state: State, now: Moment) {
   for (id, call) in state.calls.all().to_list() {
-    if call.is_overdue(now) {
-      apply(edit state, id, call, overdue => overdue.time_out(now))
-    }
+    if not call.is_overdue(now) { continue }
+    var timed_out = call
+    timed_out.time_out(now)
+    publish(edit state, id, timed_out)
   }
 }
 
-fn change_call(edit state: State, id: CallId, change: fn(edit Call) fails Refusal) {
-  call = state.calls.get(id) else fail Refusal.no_such_call
-  apply(edit state, id, call, change)
+fn find_call(state: State, id: CallId) -> Call {
+  state.calls.get(id) else fail Refusal.no_such_call
 }
 
-// Every change to a call goes through here, and each device is told only what it can now see.
-fn apply<E>(edit state: State, id: CallId, before: Call, change: fn(edit Call) fails E) {
-  var after = copy before
-  change(edit after)
-
+// Stores a call that has changed, and tells each device of any difference that it can see.
+fn publish(edit state: State, id: CallId, take after: Call) {
+  before = state.calls.get(id) else panic("only a call in progress can change")
   if after.progress() != before.progress() {
     for session in before.participants() {
       state.sessions.tell(session, :progress(id, after.progress()))

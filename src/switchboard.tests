@@ -25,7 +25,7 @@ test "the two ends of a call hear each other, and nobody else does" {
 test "nobody can touch a call that isn't theirs" {
   var (bench, id) = ringing_ann()
   if each(false, true) { bench.ask("ann", "ANSWER {id}") }
-  for line in ["ANSWER {id}", "DECLINE {id}", "SAY {id} hi", "HANGUP {id}"] {
+  for line in ["ANSWER {id}", "DECLINE {id}", "APPROVE {id}", "SAY {id} hi", "HANGUP {id}"] {
     expect bench.send("bo", line) == "ERR no_such_call"
     expect bench.send("desk", line) == "ERR no_such_call"
   }

@@ -1,6 +1,7 @@
 // Acts on time limits as they pass.
 import tasks
 import server/rules
+import ./admission
 import ./state { database, State }
 import ./switchboard
 
@@ -11,6 +12,7 @@ pub fn run() {
   while tasks.sleep(interval) is :woke {
     sweep((state, now) => switchboard.time_out_calls(edit state, now))
     sweep((state, now) => state.stays.remove_ended(now))
+    sweep((state, now) => admission.remove_expired(edit state, now))
   }
 }
 

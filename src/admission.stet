@@ -1,0 +1,64 @@
+// Decides which doors open, and for whom.
+import ./building { Building, Door }
+import ./calls { Call, CallId }
+import ./names { Name }
+import ./refusal { Refusal }
+import ./routes { Goal }
+import ./secrets { Hash }
+import ./state { State }
+import ./visits { Host, Pass, Visit }
+
+// Begins the visit that a call has led to, and returns its passes. They lead from the call's panel
+// to whoever approved it.
+pub fn admit(
+  edit state: State,
+  building: Building,
+  id: CallId,
+  call: Call,
+  host: Host,
+  now: Moment,
+) -> List<Pass> {
+  area = match host {
+    :guest(guest) => building.area_of_apartment(guest.apartment) else panic("it was dialed")
+    :desk => building.front_desk
+  }
+
+  goal = Goal { area, step_free: call.dial.step_free }
+  start = building.area_of_panel(call.panel) else panic("a panel that signs in is in the plan")
+  route = routes.find(building, state.closed(), start, goal) else fail Refusal.no_route
+  passes = visits.issue_passes(route)
+  save(edit state, id, Visit(host, goal, passes, now))
+  passes
+}
+
+// Uses up a pass that's shown at a panel, and returns the door to open.
+pub fn show_pass(
+  edit state: State,
+  building: Building,
+  panel: Name,
+  code_hash: Hash,
+  now: Moment,
+) -> Door {
+  // Every bad pass gets the same refusal, which says nothing about its host.
+  var (id, visit) = state.visits.find(it => it.next_code, code_hash) else fail Refusal.denied
+  if visit.host is :guest(guest) and not state.stays.is_staying(guest, now) { fail Refusal.denied }
+  name = visit.door_for(code_hash, now) else fail Refusal.denied
+  door = building.doors.get(name) else fail Refusal.denied
+  if door.panel_name() != panel { fail Refusal.denied }
+  if not routes.can_pass(door, state.closed(), visit.goal) { fail Refusal.no_route }
+
+  visit.use_up(code_hash, now)
+  save(edit state, id, visit)
+  door
+}
+
+fn save(edit state: State, id: CallId, take visit: Visit) {
+  if visit.stubs.is_empty() { state.visits.remove(id) } else { state.visits.put(id, visit) }
+}
+
+// This makes their expiry final, even if the clock is later set back.
+pub fn remove_expired(edit state: State, now: Moment) {
+  for (id, visit) in state.visits.all().to_list() {
+    if visit.has_expired(now) { state.visits.remove(id) }
+  }
+}

@@ -1,0 +1,67 @@
+// One approved visit, with the passes that it has left.
+import server/store
+import ./building { Door }
+import ./names { Name }
+import ./routes { Goal }
+import ./secrets { Hash }
+import ./sessions { Line }
+import ./stays { Guest }
+import ./timing
+
+// How long a visitor has to reach each door.
+const pass_time = 3m
+
+// Who approved a visit.
+pub type Host = guest(Guest) | desk
+
+pub fn Host.line(self) -> Line {
+  match self {
+    :guest(guest) => :apartment(guest.apartment)
+    :desk => :desk
+  }
+}
+
+// A pass as its visitor gets it.
+pub data Pass { door: Name, code: Text }
+
+// A pass as the relay keeps it.
+pub data Stub { door: Name, code_hash: Hash }
+
+pub fn issue_passes(route: [Door]) -> List<Pass> {
+  // There's one pass for each door of the route, in order, and none for any other.
+  claim result.size == route.size and every i in 0..route.size { result[i].door == route[i].name }
+
+  var passes = List<Pass>()
+  for door in route {
+    passes.push(Pass { door: door.name, code: secrets.generate() })
+  }
+
+  passes
+}
+
+pub type Visit {
+  pub readonly host: Host,
+  pub readonly goal: Goal,
+  pub readonly stubs: List<Stub>,  // For the doors that are still ahead, in order.
+  pub readonly since: Moment,      // When the passes were issued, or the last one was used.
+}
+
+pub Visit is store.Row
+
+pub fn Visit.new(host: Host, goal: Goal, passes: [Pass], now: Moment) -> Visit {
+  stubs = passes.map(pass => Stub { door: pass.door, code_hash: secrets.hash(pass.code) })
+  Visit { host, goal, stubs, since: now }
+}
+
+pub fn Visit.has_expired(self, now: Moment) -> Bool { not timing.is_within(pass_time, @since, now) }
+
+// Returns the door that this code is good for now.
+pub fn Visit.door_for(self, code_hash: Hash, now: Moment) -> Name? {
+  next = try @stubs.first()
+  if next.code_hash == code_hash and not @has_expired(now) { next.door } else { none }
+}
+
+pub fn Visit.use_up(edit self, code_hash: Hash, now: Moment) {
+  @stubs.retain(stub => stub.code_hash != code_hash)
+  @since = now
+}
