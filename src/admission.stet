@@ -25,31 +25,57 @@ pub fn admit(
 
   goal = Goal { area, step_free: call.dial.step_free }
   start = building.area_of_panel(call.panel) else panic("a panel that signs in is in the plan")
+  send_on_way(edit state, building, id, host, start, goal, now)
+}
+
+// Issues the passes for a route from the area `start`, in place of any that the visit had.
+fn send_on_way(
+  edit state: State,
+  building: Building,
+  id: CallId,
+  host: Host,
+  start: Name,
+  goal: Goal,
+  now: Moment,
+) -> List<Pass> {
   route = routes.find(building, state.closed(), start, goal) else fail Refusal.no_route
   passes = visits.issue_passes(route)
   save(edit state, id, Visit(host, goal, passes, now))
   passes
 }
 
-// Uses up a pass that's shown at a panel, and returns the door to open.
+pub type Admission = open(Door) | detour(List<Pass>)
+
+// Uses up a pass that's shown at a panel. If anything ahead has closed since it was issued, the
+// visitor gets a new route from here, before they walk into a dead end.
 pub fn show_pass(
   edit state: State,
   building: Building,
   panel: Name,
   code_hash: Hash,
   now: Moment,
-) -> Door {
+) -> Admission {
   // Every bad pass gets the same refusal, which says nothing about its host.
   var (id, visit) = state.visits.find(it => it.next_code, code_hash) else fail Refusal.denied
   if visit.host is :guest(guest) and not state.stays.is_staying(guest, now) { fail Refusal.denied }
   name = visit.door_for(code_hash, now) else fail Refusal.denied
   door = building.doors.get(name) else fail Refusal.denied
   if door.panel_name() != panel { fail Refusal.denied }
-  if not routes.can_pass(door, state.closed(), visit.goal) { fail Refusal.no_route }
+
+  ahead = [door] + visit.stubs[1..].filter_map(stub => building.doors.get(stub.door))
+  if not routes.is_route(ahead, state.closed(), door.from, visit.goal) {
+    return :detour(send_on_way(edit state, building, id, visit.host, door.from, visit.goal, now))
+  }
 
   visit.use_up(code_hash, now)
   save(edit state, id, visit)
-  door
+  :open(door)
+}
+
+// Cancels the passes that are left of a visit that this host approved.
+pub fn revoke(edit state: State, host: Host, id: CallId) {
+  if state.visits.get(id)?.host != host { fail Refusal.no_such_visit }
+  state.visits.remove(id)
 }
 
 fn save(edit state: State, id: CallId, take visit: Visit) {

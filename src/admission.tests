@@ -15,7 +15,7 @@ fn visitor_to(apartment: Str, stay: Duration = 24h) -> Visitor {
 
 // Shows the pass for a door, at that door's own panel unless another is named.
 fn Visitor.show(edit self, door: Str, at: Str? = none) -> Text {
-  @bench.send(at else @bench.building.doors[door].panel_name(), "PASS {@codes[door]}")
+  @bench.send(at else helpers.example_building().doors[door].panel_name(), "PASS {@codes[door]}")
 }
 
 test "at each stage, only the next pass works, and only at its own door" {
@@ -94,4 +94,60 @@ test "when there's no route, the call goes on" {
   bench.ask("ann", "ANSWER {id}")
   bench.ask("desk", "REOPEN elevator-2")
   bench.ask("ann", "APPROVE {id}")
+}
+
+// Shows a pass whose route is blocked, and returns the doors of the new one.
+fn Visitor.take_detour(edit self, door: Str) -> List<Text> {
+  reply = @show(door)
+  expect reply.starts_with("DETOUR ")
+  for replaced in @codes.keys() { expect @show(replaced) == "ERR denied" }
+  @codes = codes_in(reply)
+  @codes.keys()
+}
+
+test "a corridor that closes during a visit changes the route at the next door" {
+  var visitor = visitor_to("203")
+  expect visitor.codes.has("east-door") and visitor.show("gate") == "OPEN gate"
+  visitor.bench.ask("desk", "CLOSE {each("east-2", "east-door", "east-terrace")}")
+
+  detour = visitor.take_detour("entrance")
+  expect detour == ["entrance", "elevator-2", "west-door", "west-terrace"]
+  for door in detour { expect visitor.show(door) == "OPEN {door}" }
+}
+
+test "a detour's passes end with the stay too" {
+  var visitor = visitor_to("101")
+  visitor.bench.ask("desk", "CLOSE stairs")
+  expect visitor.take_detour("gate") == ["gate", "entrance", "elevator-1"]
+  visitor.bench.ask("desk", "CHECKOUT 101")
+  expect visitor.show("gate") == "ERR denied"
+}
+
+test "a step-free visitor gets no detour with steps, and keeps their pass" {
+  var bench = Bench()
+  bench.check_in("ann", "101")
+  id = bench.ask("gate", "CALL 101 step-free")
+  bench.ask("ann", "APPROVE {id}")
+  code = codes_in(bench.hears("gate"))["gate"]
+
+  bench.ask("desk", "CLOSE elevator-1")
+  expect bench.send("gate", "PASS {code}") == "ERR no_route"
+  bench.ask("desk", "REOPEN elevator-1")
+  expect bench.send("gate", "PASS {code}") == "OPEN gate"
+}
+
+test "a visit that outlasts a change of plan follows the new one" {
+  var visitor = visitor_to("101"), plan = helpers.example_plan()
+  plan.doors.retain(door => door.name != "stairs")
+  visitor.bench.building = Building(plan)
+  expect visitor.take_detour("gate") == ["gate", "entrance", "elevator-1"]
+}
+
+test "a host can take back their own approval, and nobody else's" {
+  var visitor = visitor_to("201")
+  visitor.bench.check_in("bo", "202")
+  expect visitor.bench.send("bo", "REVOKE {visitor.id}") == "ERR no_such_visit"
+  expect visitor.show("gate") == "OPEN gate"
+  visitor.bench.ask("ann", "REVOKE {visitor.id}")
+  expect visitor.show("entrance") == "ERR denied"
 }

@@ -19,6 +19,7 @@ pub type Request =
   | say(id: CallId, speech: Speech)
   | hang_up(CallId)
   | approve(Approval)
+  | revoke(CallId)
   | show_pass(code: Text)
   | manage(Management)
 
@@ -33,8 +34,8 @@ pub type Management =
   | list_closures
 
 const verbs: [Str] = [
-  "PING", "CALL", "ANSWER", "DECLINE", "SAY", "HANGUP", "APPROVE", "PASS", "CHECKIN", "CHECKOUT",
-  "UNTIL", "STAYS", "CLOSE", "REOPEN", "CLOSURES",
+  "PING", "CALL", "ANSWER", "DECLINE", "SAY", "HANGUP", "APPROVE", "REVOKE", "PASS", "CHECKIN",
+  "CHECKOUT", "UNTIL", "STAYS", "CLOSE", "REOPEN", "CLOSURES",
 ]
 
 pub fn parse(line: [u8]) -> Request {
@@ -50,6 +51,7 @@ pub fn parse(line: [u8]) -> Request {
     ["HANGUP", id] => :hang_up(id)
     ["APPROVE", id] => :approve(Approval { id, step_free: false })
     ["APPROVE", id, "step-free"] => :approve(Approval { id, step_free: true })
+    ["REVOKE", id] => :revoke(id)
     ["PASS", code] => :show_pass(code)
     ["CHECKIN", apartment, until] => :manage(:check_in(parse_name(apartment), parse_time(until)))
     ["CHECKOUT", apartment] => :manage(:check_out(parse_name(apartment)))

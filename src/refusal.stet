@@ -6,6 +6,7 @@ pub type Refusal =
   | no_such_place      // The plan has no such door or area.
   | in_a_call          // The panel has a call already.
   | no_such_call       // The call is over, or is somebody else's.
+  | no_such_visit      // The visit has no passes left, or is somebody else's.
   | not_answered       // Nobody has picked up yet.
   | congested          // The other end hasn't read what was said before.
   | no_route           // Every way there is closed, or has steps that the visitor can't take.

@@ -66,9 +66,15 @@ fn run_for_panel(
 
       "OK {switchboard.place_call(edit state, session, panel, dial, now)}"
     }
-    :show_pass(code) => {
-      door = admission.show_pass(edit state, building, panel, secrets.hash(code), now)
-      "OPEN {door.name}"
+    :show_pass(code) => match admission.show_pass(
+      edit state,
+      building,
+      panel,
+      secrets.hash(code),
+      now,
+    ) {
+      :open(door) => "OPEN {door.name}"
+      :detour(passes) => protocol.pass_listing("DETOUR", passes)
     }
     else => fail Refusal.not_allowed
   }
@@ -85,6 +91,7 @@ fn run_for_host(
   match request {
     :answer(id) => switchboard.answer(edit state, session, host.line(), id, now)
     :decline(id) => switchboard.decline(edit state, host.line(), id)
+    :revoke(id) => admission.revoke(edit state, host, id)
     :approve(approval) => {
       doors = switchboard.approve(edit state, building, session, host, approval, now)
       return protocol.listing("OK", doors)
