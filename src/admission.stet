@@ -18,6 +18,13 @@ pub fn admit(
   host: Host,
   now: Moment,
 ) -> List<Pass> {
+  claim if succeeds and state.visits.row(id) is some(visit) {
+    visit.host == host and visit.goal.step_free == call.dial.step_free and match host {
+      :guest(guest) => building.area_of_apartment(guest.apartment) == visit.goal.area
+      :desk => building.front_desk == visit.goal.area
+    }
+  }
+
   area = match host {
     :guest(guest) => building.area_of_apartment(guest.apartment) else panic("it was dialed")
     :desk => building.front_desk
@@ -55,6 +62,20 @@ pub fn show_pass(
   code_hash: Hash,
   now: Moment,
 ) -> Admission {
+  claim if succeeds {
+    any id: CallId {
+      (old state).visits.row(id) is some(visit)
+        and is_next_pass(visit, building, panel, code_hash, now)
+        and (if visit.host is :guest(guest) { state.stays.is_staying(guest, now) })
+        and has_moved_on(visit, state.visits.row(id), result, now)
+    }
+  }
+
+  // No door opens if it's closed, or leads into a closed area.
+  claim if succeeds and result is :open(door) {
+    not state.closures.has(door.name) and not state.closures.has(door.to)
+  }
+
   // Every bad pass gets the same refusal, which says nothing about its host.
   var (id, visit) = state.visits.find(it => it.next_code, code_hash) else fail Refusal.denied
   if visit.host is :guest(guest) and not state.stays.is_staying(guest, now) { fail Refusal.denied }
@@ -70,6 +91,37 @@ pub fn show_pass(
   visit.use_up(code_hash, now)
   save(edit state, id, visit)
   :open(door)
+}
+
+// The code is the visit's next, this is its door's panel, and its three minutes aren't up.
+spec fn is_next_pass(
+  visit: Visit,
+  building: Building,
+  panel: Name,
+  code_hash: Hash,
+  now: Moment,
+) -> Bool {
+  visit.stubs.first() is some(next)
+    and next.code_hash == code_hash
+    and building.doors.get(next.door) is some(door)
+    and door.panel_name() == panel
+    and visit.since <= now < visit.since + 3m
+}
+
+// A visit keeps its host and goal. A door that opens is the next one, and suits the visitor, and
+// then just that door's code is gone.
+spec fn has_moved_on(before: Visit, after: Visit?, admission: Admission, now: Moment) -> Bool {
+  if after is some(left) and (left.host, left.goal, left.since) != (before.host, before.goal, now) {
+    return false
+  }
+
+  :open(door) = admission else return true
+  before.stubs.first() is some(used)
+    and door.name == used.door
+    and (door.step_free or not before.goal.step_free)
+    and (if after is some(left) {
+      left.stubs == before.stubs.filter(stub => stub.code_hash != used.code_hash)
+    })
 }
 
 // Cancels the passes that are left of a visit that this host approved.

@@ -44,6 +44,7 @@ pub type Building {
   apartment_areas: Map<Text, Name>,
   panel_areas: Map<Name, Name>,
 }
+  claim every name, door in @doors { door.name == name }
 
 pub fn Building.new(plan: Plan) -> Building {
   var areas = Map<Name, Int>(), doors = Map<Name, Door>(), panel_areas = Map<Name, Name>()

@@ -36,6 +36,9 @@ pub fn run(
   request: Request,
   now: Moment,
 ) -> Text {
+  // A guest whose stay is over can do nothing.
+  claim if (old state).is_former_guest(session, now) { fails and identical(state, old state) }
+
   match (state.identify(session, now), request) {
     (_, :ping) => {}
     (_, :say(id, speech)) => switchboard.say(edit state, session, id, speech)
@@ -111,6 +114,8 @@ pub fn has_news(state: State, session: SessionId, now: Moment) -> Bool {
 // Every notice leaves through here, so one that was queued before a checkout is never sent after
 // it.
 pub fn collect_news(edit state: State, session: SessionId, now: Moment) -> List<Notice> {
+  claim if (old state).is_former_guest(session, now) { fails }
+
   _ = state.identify(session, now)
   state.sessions.take_notices(session)
 }

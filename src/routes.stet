@@ -14,6 +14,8 @@ pub fn can_pass(door: Door, closed: Set<Name>, goal: Goal) -> Bool {
 
 // Whether these doors, taken in order, bring a visitor from the area `start` to their goal.
 pub fn is_route(doors: [Door], closed: Set<Name>, start: Name, goal: Goal) -> Bool {
+  claim if result and doors.first() is some(first) { can_pass(first, closed, goal) }
+
   var area = start
   for door in doors {
     if door.from != area or not can_pass(door, closed, goal) { return false }

@@ -45,9 +45,14 @@ pub State is saved_state.Stored {
 
 pub fn State.closed(self) -> Set<Name> { Set.of(@closures.all().keys()) }
 
+pub spec fn State.is_former_guest(self, session: SessionId, now: Moment) -> Bool {
+  @sessions.party_of(session) is some(:guest(guest)) and not @stays.is_staying(guest, now)
+}
+
 // Returns who a session speaks for now. A connection can outlast a stay, so this is asked before
 // every request and every delivery.
 pub fn State.identify(self, session: SessionId, now: Moment) -> Party fails Goodbye {
+  claim if @is_former_guest(session, now) { fails }
   claim if succeeds and result is :guest(guest) { @stays.is_staying(guest, now) }
 
   party = @sessions.signed_in_as(session)
