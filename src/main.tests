@@ -235,3 +235,114 @@ test "when several handsets answer at once, just one gets the call" {
     expect receive("gate") == "ANSWERED {id}"
   })
 }
+
+test "a call to an empty apartment reaches the desk on the same tick as one to a guest" {
+  with_ann(() => {
+    connect_panel("entrance")
+    ids = tasks.map(
+      [("gate", "201"), ("entrance", "202")],
+      ((panel, callee)) => call(panel, callee),
+    )
+    if each(true, false) { expect send("ann", "DECLINE {ids[0]}").lines().has("OK") }
+
+    times = tasks.map(["gate", "entrance"], panel => {
+      expect write_bytes(panel, "", 40s).bytes().starts_with("TRANSFERRED")
+      checkpoint().at
+    })
+
+    // A tick wakes up to four connections here, and their turns take a simulated millisecond each.
+    expect (times[0] - times[1]).abs() < 4
+  })
+}
+
+// ## Doors
+
+// Has Ann approve a visitor at the gate, and returns the code for each door.
+fn approved_visitor() -> Map<Text, Text> {
+  id = call("gate", "201")
+  expect send("ann", "APPROVE {id}").lines().has("OK gate entrance elevator-2 east-door")
+  helpers.codes_in(receive("gate"))
+}
+
+fn reconnect_panel(panel: Str) {
+  close(panel)
+  connect_panel(panel)
+}
+
+test "a visit and the closures outlast a power failure, and no code is saved or logged" {
+  with_ann(() => {
+    since = checkpoint()
+    codes = approved_visitor()
+    expect send("gate", "PASS {codes["gate"]}") == "OPEN gate"
+    expect send("desk", "CLOSE stairs") == "OK"
+
+    power_loss()
+    start([])
+    reconnect_panel("gate")
+    connect_panel("entrance")
+    connect_desk("new-desk")
+    expect send("gate", "PASS {codes["gate"]}") == "ERR denied"
+    expect send("entrance", "PASS {codes["entrance"]}") == "OPEN entrance"
+    expect send("new-desk", "CLOSURES").starts_with("OK stairs=")
+
+    expect count_writes_containing("east-door") > 0
+    for _, code in codes {
+      expect count_writes_containing(code) == 0 and not since.was_logged(code)
+    }
+  })
+}
+
+test "whatever fails, a pass never opens its door twice" {
+  with_ann(() => {
+    line = "PASS {approved_visitor()["gate"]}"
+    var replies: List<Text> = [simulate(() => send("gate", line))]
+    for _ in 0..2 {
+      reconnect_panel("gate")
+      replies.push(send("gate", line))
+      power_loss()
+      start([])
+    }
+
+    expect replies.count(reply => reply.contains("OPEN")) <= 1
+  })
+}
+
+test "whatever fails, a checkout that was confirmed stays done" {
+  with_ann(() => {
+    codes = approved_visitor()
+    reply = simulate(() => send("desk", "CHECKOUT 201"))
+    power_loss()
+    start([])
+    reconnect_panel("gate")
+    if reply.starts_with("OK") { expect send("gate", "PASS {codes["gate"]}") == "ERR denied" }
+  })
+}
+
+test "an approval that races a checkout opens nothing" {
+  with_ann(() => {
+    id = call("gate", "201")
+    _ = simulate(
+      only: [],
+      () => tasks.all(() => send("ann", "APPROVE {id}"), () => send("desk", "CHECKOUT 201")),
+    )
+    for _, code in helpers.codes_in(receive("gate")) {
+      expect send("gate", "PASS {code}") == "ERR denied"
+    }
+  })
+}
+
+test "a door stays shut if the use of its pass can't be saved" {
+  with_ann(() => {
+    line = "PASS {approved_visitor()["gate"]}"
+    set_disk_fault(:full)
+    expect send("gate", line) == "ERR unavailable"
+    set_disk_fault(:ok)
+    expect send("gate", "{line}\n{line}") == "OPEN gate\nERR denied"
+  })
+}
+
+test "a line that's too long closes the connection" {
+  with_ann(() => {
+    expect send("gate", "PASS {"0".repeat(2_048)}") == "BYE too_long"
+  })
+}
