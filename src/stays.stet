@@ -4,8 +4,8 @@ import ./names { Name }
 import ./refusal { Refusal }
 import ./secrets { Hash }
 
-// The holder of one stay. No two stays have the same number, so an apartment's next guest is never
-// taken for its last.
+// The holder of one stay. An apartment's stays are numbered, so its next guest is never taken for
+// its last.
 pub data Guest { apartment: Name, stay_number: Int }
 
 data Stay { number: Int, token_hash: Hash, until: Moment }
@@ -18,15 +18,19 @@ StayIndexes is store.Indexes<Name, Stay> {
 
 pub type Stays {
   by_apartment: store.Table<Name, Stay, store.InMemory, StayIndexes> = store.Table(),
-  last_number: Int = 0,
+
+  // One counter for the building would wake every connection at each check-in.
+  last_numbers: store.Table<Name, Int> = store.Table(),
 }
 
 pub Stays is store.Tables
 
 pub fn Stays.new() -> Stays { Stays {} }
 
+fn Stays.last_number(self, apartment: Name) -> Int { @last_numbers.get(apartment) else 0 }
+
 pub spec fn Stays.has_left(self, guest: Guest) -> Bool {
-  guest.stay_number <= @last_number
+  guest.stay_number <= @last_number(guest.apartment)
     and @by_apartment.row(guest.apartment)?.number != guest.stay_number
 }
 
@@ -61,13 +65,14 @@ pub fn Stays.holder_of(self, token_hash: Hash) -> Guest? {
 pub fn Stays.check_in(edit self, apartment: Name, token_hash: Hash, until: Moment, now: Moment) {
   claim readmits_nobody(old self, self)
   claim if succeeds {
-    @is_staying(Guest { apartment, stay_number: @last_number }, now)
+    @is_staying(Guest { apartment, stay_number: @last_number(apartment) }, now)
   }
 
   if @current(apartment, now) is not none { fail Refusal.occupied }
   if until <= now { fail Refusal.past }
-  @last_number += 1
-  @by_apartment.put(apartment, Stay { number: @last_number, token_hash, until })
+  number = @last_number(apartment) + 1
+  @last_numbers.put(apartment, number)
+  @by_apartment.put(apartment, Stay { number, token_hash, until })
 }
 
 pub fn Stays.check_out(edit self, apartment: Name, now: Moment) {
