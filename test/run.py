@@ -1,0 +1,140 @@
+#!/usr/bin/env python3
+"""Runs the built relay with real sockets, on a tower of 2,000 apartments and 202 panels."""
+import json
+import os
+import resource
+import socket
+import subprocess
+import time
+from concurrent.futures import ThreadPoolExecutor
+
+PORT = int(os.environ["PORT"])
+FLOORS = [f"floor-{number}" for number in range(50)]
+WINGS = {f"{floor}-{side}": floor for floor in FLOORS for side in "nesw"}
+APARTMENTS = {f"{wing}-{number}": wing for wing in WINGS for number in range(10)}
+PANELS = ["gate", "elevator"] + [f"to-{wing}" for wing in WINGS]
+
+
+def tower():
+    def door(name, source, target, panel):
+        return {"name": name, "from": source, "to": target, "step_free": True, "panel": panel}
+
+    return {
+        "areas": ["street", "lobby", *FLOORS, *WINGS],
+        "front_desk": "lobby",
+        "apartments": APARTMENTS,
+        "doors": [door("gate", "street", "lobby", "gate")]
+        + [door(f"to-{floor}", "lobby", floor, "elevator") for floor in FLOORS]
+        + [door(f"to-{wing}", floor, wing, f"to-{wing}") for wing, floor in WINGS.items()],
+    }
+
+
+def token(device):
+    return f"secret-token-of-{device}"
+
+
+def start(plan, panels=PANELS, desk_token=token("desk")):
+    with open("building.json", "w") as file:
+        json.dump(plan, file)
+    flags = [f"--listen=127.0.0.1:{PORT}", "--building=building.json", "--data=data"]
+    tokens = {
+        "DESK_TOKENS": f"desk:{desk_token}",
+        "PANEL_TOKENS": ",".join(f"{panel}:{token(panel)}" for panel in panels),
+    }
+    command = [os.environ["PROGRAM"], *flags]
+    return subprocess.Popen(command, env={**os.environ, **tokens}, stdout=subprocess.PIPE)
+
+
+class Device:
+    def __init__(self, greeting):
+        self.socket = socket.create_connection(("127.0.0.1", PORT), timeout=60)
+        self.lines = self.socket.makefile("r")
+        self.ask(greeting)
+
+    def send(self, line):
+        self.socket.sendall(f"{line}\n".encode())
+
+    def wait_for(self, verb):
+        """Returns the words that follow the verb, and skips the notices before it."""
+        while True:
+            first, *rest = self.lines.readline().split()
+            if first == verb:
+                return rest
+            assert first in ("RING", "QUIET", "ANSWERED", "ENDED"), (verb, first, rest)
+
+    def ask(self, line, reply="OK"):
+        self.send(line)
+        return self.wait_for(reply)
+
+
+def check_refuses_to_start(server):
+    try:
+        assert server.wait(30) == 2
+    finally:
+        server.kill()
+
+
+def fill_tower(desk):
+    for apartment in APARTMENTS:
+        [guest_token] = desk.ask(f"CHECKIN {apartment} 9999-01-01T00:00:00Z")
+        yield apartment, Device(f"GUEST {guest_token}")
+
+
+def get_passes(panel, guest, apartment):
+    [call] = panel.ask(f"CALL {apartment}")
+    assert guest.wait_for("RING")[0] == call
+    guest.ask(f"ANSWER {call}")
+    longest = "x" * (2048 - len(f"SAY {call} "))
+    for _ in range(20):
+        panel.ask(f"SAY {call} {longest}")
+        assert guest.wait_for("HEAR") == [call, longest]
+    guest.ask(f"APPROVE {call}")
+    return [word.split("=") for word in panel.wait_for("PASSES")[1:]]
+
+
+def check_busy_tower():
+    desk = Device(f"DESK {token('desk')}")
+    panels = {name: Device(f"PANEL {token(name)}") for name in PANELS}
+    guests = dict(fill_tower(desk))
+    assert len(desk.ask("STAYS")) == len(APARTMENTS)
+
+    def visit(first_panel, apartment):
+        passes = get_passes(panels[first_panel], guests[apartment], apartment)
+        for door, code in passes:
+            panel = panels.get(door, panels["elevator"])
+            assert panel.ask(f"PASS {code}", "OPEN") == [door]
+            assert panel.ask(f"PASS {code}", "ERR") == ["denied"]
+        return [door for door, _ in passes]
+
+    def visit_whole_wing(wing):
+        for number in range(10):
+            assert visit(f"to-{wing}", f"{wing}-{number}") == [f"to-{wing}"]
+
+    assert visit("gate", "floor-49-w-9") == ["gate", "to-floor-49", "to-floor-49-w"]
+    began = time.monotonic()
+    with ThreadPoolExecutor(len(WINGS)) as pool:
+        list(pool.map(visit_whole_wing, WINGS))
+    print(f"{len(APARTMENTS)} visits took {time.monotonic() - began:.1f} s")
+
+
+def main():
+    _, most_files = resource.getrlimit(resource.RLIMIT_NOFILE)
+    resource.setrlimit(resource.RLIMIT_NOFILE, (most_files, most_files))
+
+    check_refuses_to_start(start({**tower(), "front_desk": "attic"}))
+    check_refuses_to_start(start({**tower(), "misspelled": []}))
+    check_refuses_to_start(start(tower(), panels=["back-door"]))
+    check_refuses_to_start(start(tower(), desk_token=token("gate")))
+
+    server = start(tower())
+    try:
+        assert server.stdout.readline().startswith(b"listening")
+        check_busy_tower()
+        server.terminate()
+        assert server.wait(30) == 0
+    finally:
+        server.kill()
+
+
+if __name__ == "__main__":
+    main()
