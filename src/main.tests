@@ -255,6 +255,36 @@ test "a call to an empty apartment reaches the desk on the same tick as one to a
   })
 }
 
+test "a checkout in mid-conversation looks to the visitor like a hang-up" {
+  with_ann(() => {
+    id = call("gate", "201")
+    _ = send("ann", "ANSWER {id}")
+    _ = if each(true, false) { send("desk", "CHECKOUT 201") } else { send("ann", "HANGUP {id}") }
+    expect receive("gate") == "ANSWERED {id}\nENDED {id}"
+  })
+}
+
+test "on a full disk, a guest whose stay has run out isn't rung, and calls reach the desk" {
+  with_ann(() => {
+    set_disk_fault(:full)
+    move_clock(27h)
+    id = call("gate", "201")
+    expect receive("ann") == "BYE checked_out"
+    wait(31s)
+    expect receive("gate") == "TRANSFERRED {id}" and receive("desk") == "RING {id} gate 201"
+  })
+}
+
+// The simulated disk refuses every write, so the store's reserved space doesn't help here.
+test "the desk is told if a checkout can't be saved" {
+  with_ann(() => {
+    set_disk_fault(:full)
+    expect send("desk", "CHECKOUT 201") == "ERR unavailable"
+    set_disk_fault(:ok)
+    expect send("desk", "CHECKOUT 201") == "OK" and receive("ann") == "BYE checked_out"
+  })
+}
+
 // ## Doors
 
 // Has Ann approve a visitor at the gate, and returns the code for each door.

@@ -33,6 +33,10 @@ pub type Management =
   | reopen(place: Name)
   | list_closures
 
+pub fn Request.takes_access_away(self) -> Bool {
+  self is :revoke(_) | :manage(:check_out(_) | :move_end(_, _) | :close(_))
+}
+
 const verbs: [Str] = [
   "PING", "CALL", "ANSWER", "DECLINE", "SAY", "HANGUP", "APPROVE", "REVOKE", "PASS", "CHECKIN",
   "CHECKOUT", "UNTIL", "STAYS", "CLOSE", "REOPEN", "CLOSURES",

@@ -89,10 +89,10 @@ fn send_news(edit connection: listener.Connection, session: SessionId) {
 fn respond(building: Building, session: SessionId, line: [u8]) -> Text {
   {
     request = protocol.parse(line)
-    database.change(
-      rules.no_caller(),
-      (state, tx) => relay.run(edit state, building, session, request, tx.now),
-    )
+    database.change(rules.no_caller(), (state, tx) => {
+      if request.takes_access_away() { tx.allow_when_full() }
+      relay.run(edit state, building, session, request, tx.now)
+    })
   } catch e {
     match e {
       Goodbye(reason) => fail reason
