@@ -25,7 +25,11 @@ pub type Stays {
 
 pub Stays is store.Tables
 
-pub fn Stays.new() -> Stays { Stays {} }
+pub fn Stays.new() -> Stays {
+  claim result.is_numbered()
+
+  Stays {}
+}
 
 fn Stays.last_number(self, apartment: Name) -> Int { @last_numbers.get(apartment) else 0 }
 
@@ -34,9 +38,16 @@ pub spec fn Stays.has_left(self, guest: Guest) -> Bool {
     and @by_apartment.row(guest.apartment)?.number != guest.stay_number
 }
 
+// No stay has a number that's yet to be given out.
+spec fn Stays.is_numbered(self) -> Bool {
+  every apartment: Name {
+    if @by_apartment.row(apartment) is some(stay) { stay.number <= @last_number(apartment) }
+  }
+}
+
 // Every method that edits the stays claims this, so nothing brings back a guest who has left.
 spec fn readmits_nobody(before: Stays, after: Stays) -> Bool {
-  every guest: Guest {
+  (if before.is_numbered() { after.is_numbered() }) and every guest: Guest {
     if before.has_left(guest) { after.has_left(guest) }
   }
 }
@@ -78,10 +89,16 @@ pub fn Stays.check_in(edit self, apartment: Name, token_hash: Hash, until: Momen
 pub fn Stays.check_out(edit self, apartment: Name, now: Moment) {
   claim readmits_nobody(old self, self)
 
-  // This holds at every time, so a clock that's set back doesn't undo a checkout.
+  // The apartment's guest has left for good, even if the clock is later set back.
   claim if succeeds {
     every guest: Guest, time: Moment {
       guest.apartment != apartment or not @is_staying(guest, time)
+    }
+  }
+
+  claim if succeeds and (old self).is_numbered() {
+    every guest: Guest {
+      if guest.apartment == apartment and (old self).is_staying(guest, now) { @has_left(guest) }
     }
   }
 

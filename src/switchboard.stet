@@ -50,6 +50,16 @@ pub fn approve(
   approval: Approval,
   now: Moment,
 ) -> List<Name> {
+  // Nobody approves a call that's for someone else.
+  claim if succeeds {
+    (old state).calls.row(approval.id) is some(approved) and match (approved.stage, host) {
+      (:ringing, :guest(guest)) => approved.callee == :apartment(guest.apartment)
+      (:ringing, :desk) => approved.callee is :desk
+      (:talking(answerer), _) => answerer == session
+      (:declined | :over, _) => false
+    }
+  }
+
   id = approval.id
   var call = find_call(state, id)
   call.approve(session, host.line(), approval.step_free)
