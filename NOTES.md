@@ -18,3 +18,23 @@
 5. Only the guest who was rung can let a visitor up to their apartment, and only the doors on the
    way there open.
 6. I'm never let into a closed corridor, or sent up steps when I asked for a step-free route.
+
+## Other rules
+- An apartment has one stay at a time, which starts at check-in. There are no advance bookings.
+- A stay that has run out can't be extended. That guest checks in again and gets a new token, and so
+  does one who has lost theirs.
+- Up to 8 handsets share a stay's token, and up to 32 desks can be signed in. They ring together,
+  the first to answer gets the call, and one that declines does so for all.
+- One more than that, or a second connection from a panel, replaces the oldest.
+- A handset that signs in while its apartment is being called starts to ring.
+- A panel has one call at a time, and a call ends if either end disconnects.
+- Dialing an apartment that isn't in the plan is refused, since the plan is no secret.
+- An approval that finds no route is refused, and the call goes on.
+- A visitor may be let out of a closed area, but never into one.
+- A detour cancels the old passes and opens nothing. If there's no detour, the old passes stay good
+  for their usual time, in case the way reopens.
+- A door stays shut if the use of its pass can't be saved. If a panel misses its `OPEN`, the pass is
+  spent all the same, and the visitor has to call again.
+- Speech can't hold control characters, and is refused while its hearer has 256 unread notices. A
+  device with over 4,096 is disconnected.
+- A new connection is closed after 10 s of silence. One that has signed in may stay silent.
