@@ -18,12 +18,15 @@ pub fn admit(
   host: Host,
   now: Moment,
 ) -> List<Pass> {
-  claim if succeeds and state.visits.row(id) is some(visit) {
-    visit.host == host and visit.goal.step_free == call.dial.step_free and match host {
-      :guest(guest) => building.area_of_apartment(guest.apartment) == visit.goal.area
-      :desk => building.front_desk == visit.goal.area
-    }
+  // The passes lead from the panel that called to the host, and the visit has just those.
+  claim if succeeds {
+    building.area_of_panel(call.panel) is some(start)
+      and goal_of(building, host, call.dial.step_free) is some(goal)
+      and is_way(result, building, state.closed(), start, goal)
+      and is_saved(state.visits.row(id), host, goal, result, now)
   }
+
+  claim state.visits.differs_only_at(old state.visits, id)
 
   area = match host {
     :guest(guest) => building.area_of_apartment(guest.apartment) else panic("it was dialed")
@@ -33,6 +36,35 @@ pub fn admit(
   goal = Goal { area, step_free: call.dial.step_free }
   start = building.area_of_panel(call.panel) else panic("a panel that signs in is in the plan")
   send_on_way(edit state, building, id, host, start, goal, now)
+}
+
+// A visitor goes to their host's own area.
+pub spec fn goal_of(building: Building, host: Host, step_free: Bool) -> Goal? {
+  match host {
+    :guest(guest) => Goal { area: try building.area_of_apartment(guest.apartment), step_free }
+    :desk => Goal { area: building.front_desk, step_free }
+  }
+}
+
+// The passes are for doors of the building that lead from `start` to the goal, and for no others.
+pub spec fn is_way(
+  passes: [Pass],
+  building: Building,
+  closed: Set<Name>,
+  start: Name,
+  goal: Goal,
+) -> Bool {
+  any route: List<Door> {
+    routes.leads_to(route, closed, start, goal)
+      and route.size == passes.size
+      and every i, pass in passes { building.doors.get(pass.door) == route[i] }
+  }
+}
+
+// A visit with no doors to pass has no row.
+pub spec fn is_saved(row: Visit?, host: Host, goal: Goal, passes: [Pass], now: Moment) -> Bool {
+  visit = row else return passes.is_empty()
+  (visit.host, visit.goal, visit.since) == (host, goal, now) and visit.has_just(passes)
 }
 
 // Issues the passes for a route from the area `start`, in place of any that the visit had.
@@ -45,6 +77,12 @@ fn send_on_way(
   goal: Goal,
   now: Moment,
 ) -> List<Pass> {
+  claim if succeeds { is_way(result, building, state.closed(), start, goal) }
+  claim if succeeds { is_saved(state.visits.row(id), host, goal, result, now) }
+  claim if succeeds {
+    every pass in result { secrets.generate returned pass.code }
+  }
+
   route = routes.find(building, state.closed(), start, goal) else fail Refusal.no_route
   passes = visits.issue_passes(route)
   save(edit state, id, Visit(host, goal, passes, now))

@@ -46,6 +46,9 @@ pub type Building {
 }
   claim every name, door in @doors { door.name == name }
 
+  // A panel stands in the area that each of its doors leads from.
+  claim every _, door in @doors { @panel_areas.get(door.panel_name()) == door.from }
+
 pub fn Building.new(plan: Plan) -> Building {
   var areas = Map<Name, Int>(), doors = Map<Name, Door>(), panel_areas = Map<Name, Name>()
   for number, area in plan.areas {

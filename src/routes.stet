@@ -12,12 +12,32 @@ pub fn can_pass(door: Door, closed: Set<Name>, goal: Goal) -> Bool {
   not closed.has(door.name) and not closed.has(door.to) and (door.step_free or not goal.step_free)
 }
 
+// Each door is open, suits the visitor and begins where the last one ended, and the last of all
+// ends at the goal.
+pub spec fn leads_to(doors: [Door], closed: Set<Name>, start: Name, goal: Goal) -> Bool {
+  area_after(doors, doors.size, start) == goal.area and every i, door in doors {
+    door.from == area_after(doors, i, start)
+      and not closed.has(door.name)
+      and not closed.has(door.to)
+      and (if goal.step_free { door.step_free })
+  }
+}
+
+spec fn area_after(doors: [Door], count: Int, start: Name) -> Name {
+  doors.get(count - 1)?.to else start
+}
+
 // Whether these doors, taken in order, bring a visitor from the area `start` to their goal.
 pub fn is_route(doors: [Door], closed: Set<Name>, start: Name, goal: Goal) -> Bool {
-  claim if result and doors.first() is some(first) { can_pass(first, closed, goal) }
+  claim result == leads_to(doors, closed, start, goal)
 
   var area = start
-  for door in doors {
+  for i, door in doors {
+    invariant area == area_after(doors, i, start)
+    invariant every j in 0..i {
+      doors[j].from == area_after(doors, j, start) and can_pass(doors[j], closed, goal)
+    }
+
     if door.from != area or not can_pass(door, closed, goal) { return false }
     area = door.to
   }
@@ -28,6 +48,9 @@ pub fn is_route(doors: [Door], closed: Set<Name>, start: Name, goal: Goal) -> Bo
 // Returns a route with the fewest doors, or none if there's no way.
 pub fn find(building: Building, closed: Set<Name>, start: Name, goal: Goal) -> List<Door>? {
   claim if result is some(route) { is_route(route, closed, start, goal) }
+  claim if result is some(route) {
+    every door in route { building.doors.get(door.name) == door }
+  }
 
   numbers = building.area_numbers
   usable = building.doors.values().filter(door => can_pass(door, closed, goal))

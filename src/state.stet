@@ -43,7 +43,11 @@ pub State is saved_state.Stored {
   fn rules(_before: State, _after: State, edit _tx: saved_state.Tx) {}
 }
 
-pub fn State.closed(self) -> Set<Name> { Set.of(@closures.all().keys()) }
+pub fn State.closed(self) -> Set<Name> {
+  claim every place: Name { result.has(place) == @closures.has(place) }
+
+  Set.of(@closures.all().keys())
+}
 
 pub spec fn State.is_former_guest(self, session: SessionId, now: Moment) -> Bool {
   @sessions.party_of(session) is some(:guest(guest)) and not @stays.is_staying(guest, now)

@@ -31,6 +31,10 @@ pub fn issue_passes(route: [Door]) -> List<Pass> {
   // There's one pass for each door of the route, in order, and none for any other.
   claim result.size == route.size and every i in 0..route.size { result[i].door == route[i].name }
 
+  // A code is drawn for each, and none comes from anywhere else.
+  claim secrets.generate.calls.size == result.size
+  claim every pass in result { secrets.generate returned pass.code }
+
   var passes = List<Pass>()
   for door in route {
     passes.push(Pass { door: door.name, code: secrets.generate() })
@@ -49,8 +53,17 @@ pub type Visit {
 pub Visit is store.Row
 
 pub fn Visit.new(host: Host, goal: Goal, passes: [Pass], now: Moment) -> Visit {
+  claim result.has_just(passes)
+
   stubs = passes.map(pass => Stub { door: pass.door, code_hash: secrets.hash(pass.code) })
   Visit { host, goal, stubs, since: now }
+}
+
+// The visit has these passes, in this order, and no others.
+pub spec fn Visit.has_just(self, passes: [Pass]) -> Bool {
+  @stubs.size == passes.size and every i, pass in passes {
+    @stubs[i].door == pass.door and @stubs[i].code_hash == secrets.hash(pass.code)
+  }
 }
 
 pub fn Visit.has_expired(self, now: Moment) -> Bool { not timing.is_within(pass_time, @since, now) }
