@@ -33,6 +33,8 @@
 - A visitor may be let out of a closed area, but never into one.
 - A detour cancels the old passes and opens nothing. If there's no detour, the old passes stay good
   for their usual time, in case the way reopens.
+- If a restart takes a later door of a visit out of the plan, the visitor gets a detour. If it's
+  their next door, their pass is denied and they have to call again.
 - A door stays shut if the use of its pass can't be saved. If a panel misses its `OPEN`, the pass is
   spent all the same, and the visitor has to call again.
 - Speech can't hold control characters, and is refused while its hearer has 256 unread notices. A

@@ -121,14 +121,20 @@ pub fn show_pass(
   door = building.doors.get(name) else fail Refusal.denied
   if door.panel_name() != panel { fail Refusal.denied }
 
-  ahead = [door] + visit.stubs[1..].filter_map(stub => building.doors.get(stub.door))
-  if not routes.is_route(ahead, state.closed(), door.from, visit.goal) {
+  if not can_go_on(visit, building, state.closed(), door.from) {
     return :detour(send_on_way(edit state, building, id, visit.host, door.from, visit.goal, now))
   }
 
   visit.use_up(code_hash, now)
   save(edit state, id, visit)
   :open(door)
+}
+
+// Whether the doors that a visit has left are all still in the plan, and still lead to its goal.
+fn can_go_on(visit: Visit, building: Building, closed: Set<Name>, start: Name) -> Bool {
+  var ahead = List<Door>()
+  for stub in visit.stubs { ahead.push(building.doors.get(stub.door) else return false) }
+  routes.is_route(ahead, closed, start, visit.goal)
 }
 
 // The code is the visit's next, this is its door's panel, and its three minutes aren't up.

@@ -143,6 +143,17 @@ test "a visit that outlasts a change of plan follows the new one" {
   expect visitor.take_detour("gate") == ["gate", "entrance", "elevator-1"]
 }
 
+test "a visitor isn't left with a pass for a door that a new plan has taken out" {
+  var visitor = visitor_to("201"), plan = helpers.example_plan()
+  plan.doors.retain(door => door.name != "entrance")
+  plan.doors[0].to = "lobby"
+  visitor.bench.building = Building(plan)
+
+  detour = visitor.take_detour("gate")
+  expect detour == ["gate", "elevator-2", "east-door"]
+  for door in detour { expect visitor.show(door) == "OPEN {door}" }
+}
+
 test "a host can take back their own approval, and nobody else's" {
   var visitor = visitor_to("201")
   visitor.bench.check_in("bo", "202")
