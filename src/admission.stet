@@ -22,7 +22,7 @@ pub fn admit(
   claim if succeeds {
     building.area_of_panel(call.panel) is some(start)
       and goal_of(building, host, call.dial.step_free) is some(goal)
-      and is_way(result, building, state.closed(), start, goal)
+      and is_way(doors_of(result), building, state.closed(), start, goal)
       and is_saved(state.visits.row(id), host, goal, result, now)
   }
 
@@ -46,9 +46,9 @@ pub spec fn goal_of(building: Building, host: Host, step_free: Bool) -> Goal? {
   }
 }
 
-// The passes are for doors of the building that lead from `start` to the goal, and for no others.
+// These name doors of the building, which lead from `start` to the goal.
 pub spec fn is_way(
-  passes: [Pass],
+  doors: [Name],
   building: Building,
   closed: Set<Name>,
   start: Name,
@@ -56,10 +56,12 @@ pub spec fn is_way(
 ) -> Bool {
   any route: List<Door> {
     routes.leads_to(route, closed, start, goal)
-      and route.size == passes.size
-      and every i, pass in passes { building.doors.get(pass.door) == route[i] }
+      and route.size == doors.size
+      and every i, name in doors { building.doors.get(name) == route[i] }
   }
 }
+
+pub spec fn doors_of(passes: [Pass]) -> [Name] { passes.map(pass => pass.door) }
 
 // A visit with no doors to pass has no row.
 pub spec fn is_saved(row: Visit?, host: Host, goal: Goal, passes: [Pass], now: Moment) -> Bool {
@@ -77,7 +79,10 @@ fn send_on_way(
   goal: Goal,
   now: Moment,
 ) -> List<Pass> {
-  claim if succeeds { is_way(result, building, state.closed(), start, goal) }
+  claim if succeeds {
+    is_way(doors_of(result), building, state.closed(), start, goal)
+  }
+
   claim if succeeds { is_saved(state.visits.row(id), host, goal, result, now) }
   claim if succeeds {
     every pass in result { secrets.generate returned pass.code }
@@ -100,12 +105,36 @@ pub fn show_pass(
   code_hash: Hash,
   now: Moment,
 ) -> Admission {
+  // It takes the next pass of one visit, whose host is still staying, and leaves the others alone.
   claim if succeeds {
     any id: CallId {
       (old state).visits.row(id) is some(visit)
         and is_next_pass(visit, building, panel, code_hash, now)
         and (if visit.host is :guest(guest) { state.stays.is_staying(guest, now) })
-        and has_moved_on(visit, state.visits.row(id), result, now)
+        and state.visits.differs_only_at(old state.visits, id)
+        and building.area_of_panel(panel) is some(here)
+        and match result {
+          :open(door) => has_moved_on(visit, state.visits.row(id), door, now)
+            and is_way(visit.doors(), building, state.closed(), here, visit.goal)
+          :detour(passes) => is_saved(state.visits.row(id), visit.host, visit.goal, passes, now)
+            and is_way(doors_of(passes), building, state.closed(), here, visit.goal)
+            and not is_way(visit.doors(), building, state.closed(), here, visit.goal)
+        }
+    }
+  }
+
+  // A detour carries over none of the old codes.
+  claim if succeeds and result is :detour(passes) {
+    every pass in passes { secrets.generate returned pass.code }
+  }
+
+  // A good pass isn't denied.
+  claim if fails Refusal.denied {
+    every id: CallId {
+      if (old state).visits.row(id) is some(visit)
+          and is_next_pass(visit, building, panel, code_hash, now) {
+        visit.host is :guest(guest) and not state.stays.is_staying(guest, now)
+      }
     }
   }
 
@@ -132,6 +161,8 @@ pub fn show_pass(
 
 // Whether the doors that a visit has left are all still in the plan, and still lead to its goal.
 fn can_go_on(visit: Visit, building: Building, closed: Set<Name>, start: Name) -> Bool {
+  claim result == is_way(visit.doors(), building, closed, start, visit.goal)
+
   var ahead = List<Door>()
   for stub in visit.stubs { ahead.push(building.doors.get(stub.door) else return false) }
   routes.is_route(ahead, closed, start, visit.goal)
@@ -152,24 +183,23 @@ spec fn is_next_pass(
     and visit.since <= now < visit.since + 3m
 }
 
-// A visit keeps its host and goal. A door that opens is the next one, and suits the visitor, and
-// then just that door's code is gone.
-spec fn has_moved_on(before: Visit, after: Visit?, admission: Admission, now: Moment) -> Bool {
-  if after is some(left) and (left.host, left.goal, left.since) != (before.host, before.goal, now) {
-    return false
-  }
+// The door that opens is the next one, and suits the visitor. Then just that door's code is gone,
+// and the visit keeps its host and goal.
+spec fn has_moved_on(before: Visit, after: Visit?, door: Door, now: Moment) -> Bool {
+  used = before.stubs.first() else return false
+  if door.name != used.door or (before.goal.step_free and not door.step_free) { return false }
 
-  :open(door) = admission else return true
-  before.stubs.first() is some(used)
-    and door.name == used.door
-    and (door.step_free or not before.goal.step_free)
-    and (if after is some(left) {
-      left.stubs == before.stubs.filter(stub => stub.code_hash != used.code_hash)
-    })
+  unused = before.stubs.filter(stub => stub.code_hash != used.code_hash)
+  left = after else return unused.is_empty()
+  (left.host, left.goal, left.since) == (before.host, before.goal, now) and left.stubs == unused
 }
 
 // Cancels the passes that are left of a visit that this host approved.
 pub fn revoke(edit state: State, host: Host, id: CallId) {
+  claim succeeds == ((old state).visits.row(id)?.host == host)
+  claim if succeeds { state.visits.row(id) is none } else { identical(state, old state) }
+  claim state.visits.differs_only_at(old state.visits, id)
+
   if state.visits.get(id)?.host != host { fail Refusal.no_such_visit }
   state.visits.remove(id)
 }
@@ -180,6 +210,14 @@ fn save(edit state: State, id: CallId, take visit: Visit) {
 
 // This makes their expiry final, even if the clock is later set back.
 pub fn remove_expired(edit state: State, now: Moment) {
+  claim every id: CallId {
+    if (old state).visits.row(id) is some(visit) and visit.since <= now < visit.since + 3m {
+      state.visits.row(id) == visit
+    } else {
+      state.visits.row(id) is none
+    }
+  }
+
   for (id, visit) in state.visits.all().to_list() {
     if visit.has_expired(now) { state.visits.remove(id) }
   }

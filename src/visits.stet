@@ -59,6 +59,8 @@ pub fn Visit.new(host: Host, goal: Goal, passes: [Pass], now: Moment) -> Visit {
   Visit { host, goal, stubs, since: now }
 }
 
+pub spec fn Visit.doors(self) -> [Name] { @stubs.map(stub => stub.door) }
+
 // The visit has these passes, in this order, and no others.
 pub spec fn Visit.has_just(self, passes: [Pass]) -> Bool {
   @stubs.size == passes.size and every i, pass in passes {
