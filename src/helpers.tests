@@ -1,5 +1,7 @@
 import json
+import server/saved_state
 import ./building { Building, Plan }
+import ./state { State }
 
 pub const example_json: Str = embed "../example/building.json"
 
@@ -15,4 +17,12 @@ pub fn codes_in(lines: Str) -> Map<Text, Text> {
   }
 
   codes
+}
+
+// Returns the name of the rule for which the store would refuse this change.
+pub fn rule_broken_by(before: State, now: Moment, change: fn(edit State)) -> Text? {
+  var after = copy before, tx = saved_state.fake_tx("", now)
+  change(edit after)
+  saved_state.run_rules(before, after, edit tx)
+  tx.broken_rule.map(rule => "{rule.text()}")
 }

@@ -39,9 +39,26 @@ pub State is store.Tables
 pub const database = saved_state.Database<State>.new()
 
 pub State is saved_state.Stored {
-  // Each part keeps its tables private, and enforces its own rules.
-  fn rules(_before: State, _after: State, edit _tx: saved_state.Tx) {}
+  fn rules(before: State, after: State, edit tx: saved_state.Tx) {
+    kept_numbers =
+      tx.keeps_rule("no stay's number is used again", after.stays.reuses_no_number(before.stays))
+    proved require kept_numbers
+
+    kept_ends = tx.keeps_rule(
+      "a stay that has run out isn't edited",
+      after.stays.edits_no_ended_stay(before.stays, tx.now),
+    )
+    proved require kept_ends
+
+    // These say what those rules are for: no change brings back a guest whose stay is over.
+    if not tx.skips_proof {
+      proved require stays.readmits_nobody(before.stays, after.stays)
+      proved require stays.revives_nobody(before.stays, after.stays, tx.now)
+    }
+  }
 }
+
+pub proof fn new_state_is_numbered() { claim State {}.stays.is_numbered() }
 
 pub fn State.closed(self) -> Set<Name> {
   claim every place: Name { result.has(place) == @closures.has(place) }

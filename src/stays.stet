@@ -39,16 +39,26 @@ pub spec fn Stays.has_left(self, guest: Guest) -> Bool {
 }
 
 // No stay has a number that's yet to be given out.
-spec fn Stays.is_numbered(self) -> Bool {
+pub spec fn Stays.is_numbered(self) -> Bool {
   every apartment: Name {
     if @by_apartment.row(apartment) is some(stay) { stay.number <= @last_number(apartment) }
   }
 }
 
-// Every method that edits the stays claims this, so nothing brings back a guest who has left.
-spec fn readmits_nobody(before: Stays, after: Stays) -> Bool {
+// A guest who has left is gone for good. `State.rules` holds every change to this.
+pub spec fn readmits_nobody(before: Stays, after: Stays) -> Bool {
   (if before.is_numbered() { after.is_numbered() }) and every guest: Guest {
     if before.has_left(guest) { after.has_left(guest) }
+  }
+}
+
+// Only a new guest can start to be staying. This also covers a stay that has run out, but whose row
+// hasn't been removed yet.
+pub spec fn revives_nobody(before: Stays, after: Stays, now: Moment) -> Bool {
+  every guest: Guest {
+    if after.is_staying(guest, now) {
+      before.is_staying(guest, now) or guest.stay_number > before.last_number(guest.apartment)
+    }
   }
 }
 
@@ -69,6 +79,12 @@ pub fn Stays.is_staying(self, guest: Guest, now: Moment) -> Bool {
 }
 
 pub fn Stays.holder_of(self, token_hash: Hash) -> Guest? {
+  claim if result is some(guest) {
+    @by_apartment.row(guest.apartment) is some(stay)
+      and stay.number == guest.stay_number
+      and stay.token_hash == token_hash
+  }
+
   (apartment, stay) = try @by_apartment.find(it => it.token_hash, token_hash)
   Guest { apartment, stay_number: stay.number }
 }
@@ -118,6 +134,9 @@ pub fn Stays.move_end(edit self, apartment: Name, until: Moment, now: Moment) {
 // This makes their ends final, even if the clock is later set back.
 pub fn Stays.remove_ended(edit self, now: Moment) {
   claim readmits_nobody(old self, self)
+  claim every apartment: Name {
+    @by_apartment.row(apartment) == (old self).current(apartment, now)
+  }
 
   for (apartment, stay) in @by_apartment.all().to_list() {
     if stay.until <= now { @by_apartment.remove(apartment) }
@@ -130,5 +149,24 @@ pub fn Stays.list(self, now: Moment) -> List<(Name, Moment)> {
     (apartment, stay.until)
   } else {
     none
+  })
+}
+
+// ## Rules for every change
+
+// A stay keeps its number and its token, unless it's replaced by one with a new number.
+pub fn Stays.reuses_no_number(self, before: Stays) -> Bool {
+  @last_numbers.all_changes(before.last_numbers, (_, was, last) => (last else 0) >= (was else 0))
+    and @by_apartment.all_changes(before.by_apartment, (apartment, old_stay, new_stay) => {
+      stay = new_stay else return true
+      (old_stay is some(was) and was.number == stay.number and was.token_hash == stay.token_hash)
+        or before.last_number(apartment) < stay.number <= @last_number(apartment)
+    })
+}
+
+pub fn Stays.edits_no_ended_stay(self, before: Stays, now: Moment) -> Bool {
+  @by_apartment.all_changes(before.by_apartment, (apartment, old_stay, new_stay) => {
+    (some(was), some(stay)) = (old_stay, new_stay) else return true
+    now < was.until or stay.number > before.last_number(apartment)
   })
 }

@@ -1,3 +1,6 @@
+import ./helpers
+import ./state { State }
+
 const noon = Moment.epoch() + 12h
 const ann = Guest { apartment: "201", stay_number: 1 }
 
@@ -30,4 +33,28 @@ test "a stay's end can move either way, but not into the past" {
   expect not stays.is_staying(ann, noon - 1h)
   expect stays.move_end("201", noon - 2h, noon - 2h) fails :past
   expect stays.check_in("202", secrets.hash("bo"), noon, noon) fails :past
+}
+
+// ## The store's rules, which no real change breaks
+
+fn rule_broken_by(now: Moment, change: fn(edit Stays)) -> Text? {
+  helpers.rule_broken_by(State { stays: ann_until_noon() }, now, state => change(edit state.stays))
+}
+
+fn Stays.overwrite(edit self, apartment: Name, number: Int, token: Str) {
+  @by_apartment.put(apartment, Stay { number, token_hash: secrets.hash(token), until: noon + 24h })
+}
+
+test "the store refuses a change that could mistake one guest for another" {
+  (now, rule) = (noon - 1h, "no stay's number is used again")
+  expect rule_broken_by(now, stays => stays.last_numbers.remove("201")) == rule
+  expect rule_broken_by(now, stays => stays.overwrite("201", 1, "bo")) == rule
+  expect rule_broken_by(now, stays => stays.overwrite("201", 0, "ann")) == rule
+  expect rule_broken_by(now, stays => stays.overwrite("202", 1, "bo")) == rule
+}
+
+test "the store refuses to extend a stay that has run out" {
+  expect rule_broken_by(noon - 1ms, stays => stays.overwrite("201", 1, "ann")) is none
+  expect rule_broken_by(noon, stays => stays.overwrite("201", 1, "ann"))
+    == "a stay that has run out isn't edited"
 }
