@@ -28,6 +28,8 @@ pub fn admit(
 
   claim state.visits.differs_only_at(old state.visits, id)
 
+  if state.visits.has(id) { panic("a call's id is random, so no other visit has it") }
+
   area = match host {
     :guest(guest) => building.area_of_apartment(guest.apartment) else panic("it was dialed")
     :desk => building.front_desk

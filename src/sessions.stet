@@ -73,7 +73,8 @@ pub fn Sessions.close(edit self, id: SessionId) {
   @by_id.remove(id)
 }
 
-pub spec fn Sessions.party_of(self, id: SessionId) -> Party? { @by_id.row(id)?.party }
+// This is for rules and claims. It has an answer even for a session that's over.
+pub fn Sessions.party_of(self, id: SessionId) -> Party? { @by_id.get(id)?.party }
 
 // Returns who signed in. That may be a guest who has since left, so ask `State.identify`.
 pub fn Sessions.signed_in_as(self, id: SessionId) -> Party fails Goodbye {

@@ -7,7 +7,7 @@ import ./refusal { Goodbye }
 import ./secrets { Hash }
 import ./sessions { Party, SessionId, Sessions }
 import ./stays { Stays }
-import ./visits { Visit }
+import ./visits { Host, Visit }
 
 pub data CallIndexes { participant: store.Index<SessionId>, ringing_line: store.Index<Text> }
 
@@ -55,7 +55,61 @@ pub State is saved_state.Stored {
       proved require stays.readmits_nobody(before.stays, after.stays)
       proved require stays.revives_nobody(before.stays, after.stays, tx.now)
     }
+
+    kept_approvals = tx.keeps_rule(
+      "a visit begins only as its host ends its call",
+      begins_only_approved_visits(before, after, tx.now),
+    )
+    proved require kept_approvals
+
+    kept_visits = tx.keeps_rule(
+      "a visit keeps its host and goal, and isn't revived",
+      edits_only_live_visits(before, after, tx.now),
+    )
+    proved require kept_visits
+
+    // This one can't be proved, since a random code might equal an old one.
+    tx.guard_rule(
+      "passes are used in order, or all replaced",
+      uses_or_replaces_passes(before, after),
+    )
   }
+}
+
+// A call is gone once it's approved, so a visit that has ended can't be put back.
+fn begins_only_approved_visits(before: State, after: State, now: Moment) -> Bool {
+  after.visits.all_changes(before.visits, (id, old_visit, new_visit) => {
+    (none, some(visit)) = (old_visit, new_visit) else return true
+    call = before.calls.get(id) else return false
+    was_asked = match call.stage {
+      :ringing => call.callee.line() == visit.host.line()
+      :talking(answerer) => before.sessions.party_of(answerer)?.line() == visit.host.line()
+      :declined | :over => false
+    }
+
+    was_asked and before.can_host(visit.host, now) and not after.calls.has(id)
+  })
+}
+
+fn edits_only_live_visits(before: State, after: State, now: Moment) -> Bool {
+  after.visits.all_changes(before.visits, (_, old_visit, new_visit) => {
+    (some(was), some(visit)) = (old_visit, new_visit) else return true
+    (visit.host, visit.goal, visit.since) == (was.host, was.goal, now)
+      and not was.has_expired(now)
+      and before.can_host(was.host, now)
+  })
+}
+
+fn uses_or_replaces_passes(before: State, after: State) -> Bool {
+  after.visits.all_changes(before.visits, (_, old_visit, new_visit) => {
+    (some(was), some(visit)) = (old_visit, new_visit) else return true
+    (not was.stubs.is_empty() and visit.stubs == was.stubs[1..])
+      or was.stubs.all(gone => visit.stubs.all(stub => stub.code_hash != gone.code_hash))
+  })
+}
+
+fn State.can_host(self, host: Host, now: Moment) -> Bool {
+  if host is :guest(guest) { @stays.is_staying(guest, now) } else { true }
 }
 
 pub proof fn new_state_is_numbered() { claim State {}.stays.is_numbered() }

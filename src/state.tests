@@ -1,0 +1,80 @@
+// These tests break the rules about visits on purpose. No real change does, so nothing else would
+// notice if a rule were weakened. stays.tests does the same for stays.
+import ./bench { Bench }
+import ./helpers
+import ./routes { Goal }
+import ./stays { Guest }
+import ./visits { Pass }
+
+const ann = Host.guest(Guest { apartment: "201", stay_number: 1 })
+
+// Ann is staying in 201, and the gate is ringing her.
+fn ringing_ann() -> (Bench, CallId) {
+  var bench = Bench()
+  bench.check_in("ann", "201")
+  id = bench.ask("gate", "CALL 201")
+  (bench, id)
+}
+
+// Returns a visit that begins now, with a pass for each word of `codes`.
+fn Bench.visit(self, codes: Str, host: Host = ann, area: Name = "east-2") -> Visit {
+  passes = codes.words().map(code => Pass { door: "gate", code })
+  Visit(host, Goal { area, step_free: false }, passes, @now)
+}
+
+// Whether the store would let a change end the call and save this visit.
+fn Bench.may_save(self, id: CallId, visit: Visit) -> Bool {
+  broken = helpers.rule_broken_by(@state, @now, state => {
+    state.calls.remove(id)
+    state.visits.put(id, visit)
+  })
+
+  broken is none
+}
+
+test "the store lets a visit begin only for whoever has the call, and only as it ends" {
+  var (bench, id) = ringing_ann()
+  if each(false, true) { bench.ask("ann", "ANSWER {id}") }
+  visit = bench.visit("a")
+  expect bench.may_save(id, visit)
+  expect not bench.may_save(id, bench.visit("a", host: :desk))
+  expect helpers.rule_broken_by(bench.state, bench.now, state => state.visits.put(id, visit))
+    is not none
+}
+
+test "the store lets no visit begin after a refusal, a revocation or a checkout" {
+  var (bench, id) = ringing_ann()
+  match each(0..3) {
+    0 => bench.ask("ann", "DECLINE {id}")
+    1 => for verb in ["APPROVE", "REVOKE"] { bench.ask("ann", "{verb} {id}") }
+    else => bench.ask("desk", "CHECKOUT 201")
+  }
+
+  expect not bench.may_save(id, bench.visit("a"))
+}
+
+// A visitor to Ann has used the pass "a", and has three left.
+fn visiting_ann() -> (Bench, CallId) {
+  var (bench, id) = ringing_ann()
+  bench.ask("ann", "APPROVE {id}")
+  bench.state.visits.put(id, bench.visit("b c d"))
+  bench.wait(1m)
+  (bench, id)
+}
+
+test "the store lets a visit's passes only be used in order, or all replaced" {
+  (bench, id) = visiting_ann()
+  for codes in ["c d", "x y"] { expect bench.may_save(id, bench.visit(codes)) }
+  for codes in ["a b c d", "b c d", "b d", "d c", "d", "b x y"] {
+    expect not bench.may_save(id, bench.visit(codes))
+  }
+}
+
+test "the store lets no visit change its host or goal, or go on once it's over" {
+  var (bench, id) = visiting_ann()
+  expect not bench.may_save(id, bench.visit("c d", host: :desk))
+  expect not bench.may_save(id, bench.visit("c d", area: "west-2"))
+
+  if each(false, true) { bench.ask("desk", "CHECKOUT 201") } else { bench.wait(2m) }
+  expect not bench.may_save(id, bench.visit("c d"))
+}
