@@ -212,6 +212,7 @@ fn save(edit state: State, id: CallId, take visit: Visit) {
 
 // This makes their expiry final, even if the clock is later set back.
 pub fn remove_expired(edit state: State, now: Moment) {
+  claim identical(state, State { ..old state, visits: state.visits })
   claim every id: CallId {
     if (old state).visits.row(id) is some(visit) and visit.since <= now < visit.since + 3m {
       state.visits.row(id) == visit

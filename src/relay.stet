@@ -11,9 +11,15 @@ import ./sessions { Party, SessionId }
 import ./state { State }
 import ./switchboard
 import ./visits { Host }
+import ./stays { Guest }
 
 // Returns the reply.
 pub fn join(edit state: State, session: SessionId, party: Party, now: Moment) -> Text {
+  // A guest whose stay is over can't sign in, and a session speaks for whoever did.
+  claim if party is :guest(guest) and not (old state).stays.is_staying(guest, now) { fails }
+  claim if succeeds { state.sessions.party_of(session) == party }
+  claim state.saves_same_as(old state)
+
   state.sessions.open(session, party, now)
   switchboard.ring_newcomer(edit state, session, party.line())
   match state.identify(session, now) {
@@ -24,6 +30,8 @@ pub fn join(edit state: State, session: SessionId, party: Party, now: Moment) ->
 }
 
 pub fn leave(edit state: State, session: SessionId) {
+  claim state.saves_same_as(old state)
+
   switchboard.hang_up_all(edit state, session)
   state.sessions.close(session)
 }
@@ -39,6 +47,59 @@ pub fn run(
   // A guest whose stay is over can do nothing.
   claim if (old state).is_former_guest(session, now) { fails and identical(state, old state) }
 
+  // A command is refused as not allowed just when it's for another kind of device.
+  claim if (old state).sessions.party_of(session) is some(party) {
+    if may_send(party, request) {
+      never fails Refusal.not_allowed
+    } else {
+      fails and identical(state, old state)
+    }
+  }
+
+  // No other command changes what's saved.
+  claim if request is not :manage(_) {
+    identical(state.stays, old state.stays) and identical(state.closures, old state.closures)
+  }
+
+  claim if request is not :approve(_) | :revoke(_) | :show_pass(_) {
+    identical(state.visits, old state.visits)
+  }
+
+  // A device acts only in its own name, and on what it asked for.
+  claim before switchboard.approve(_, _, approver, host, approval, _) {
+    approver == session
+      and (old state).sessions.party_of(session) == party_of(host)
+      and request == :approve(approval)
+  }
+
+  claim if succeeds and request is :revoke(id) {
+    (old state).visits.row(id) is some(visit)
+      and (old state).sessions.party_of(session) == party_of(visit.host)
+      and state.visits.row(id) is none
+      and state.visits.differs_only_at(old state.visits, id)
+  }
+
+  // What the desk is told has been done, has been.
+  claim if succeeds and request is :manage(:check_out(apartment)) {
+    every guest: Guest, time: Moment {
+      guest.apartment != apartment or not state.stays.is_staying(guest, time)
+    }
+  }
+
+  claim if succeeds
+      and request is :manage(:check_in(apartment, until) | :move_end(apartment, until)) {
+    every guest: Guest, time: Moment {
+      if guest.apartment == apartment and state.stays.is_staying(guest, time) { time < until }
+    }
+  }
+
+  claim if succeeds and request is :manage(:close(place)) { state.closures.has(place) }
+  claim every place: Name {
+    if (old state).closures.has(place) and request != :manage(:reopen(place)) {
+      state.closures.has(place)
+    }
+  }
+
   match (state.identify(session, now), request) {
     (_, :ping) => {}
     (_, :say(id, speech)) => switchboard.say(edit state, session, id, speech)
@@ -51,6 +112,23 @@ pub fn run(
   }
 
   "OK"
+}
+
+// This is the table in README.md.
+spec fn may_send(party: Party, request: Request) -> Bool {
+  match request {
+    :ping | :say(_, _) | :hang_up(_) => true
+    :call(_) | :show_pass(_) => party is :panel(_)
+    :answer(_) | :decline(_) | :approve(_) | :revoke(_) => party is :guest(_) | :desk
+    :manage(_) => party is :desk
+  }
+}
+
+spec fn party_of(host: Host) -> Party {
+  match host {
+    :guest(guest) => :guest(guest)
+    :desk => :desk
+  }
 }
 
 fn run_for_panel(
@@ -115,6 +193,7 @@ pub fn has_news(state: State, session: SessionId, now: Moment) -> Bool {
 // it.
 pub fn collect_news(edit state: State, session: SessionId, now: Moment) -> List<Notice> {
   claim if (old state).is_former_guest(session, now) { fails }
+  claim state.saves_same_as(old state)
 
   _ = state.identify(session, now)
   state.sessions.take_notices(session)

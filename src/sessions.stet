@@ -83,6 +83,14 @@ pub fn Sessions.signed_in_as(self, id: SessionId) -> Party fails Goodbye {
   session.party
 }
 
+// `State.rules` holds every change to this.
+pub fn Sessions.changes_no_party(self, before: Sessions) -> Bool {
+  @by_id.all_changes(before.by_id, (_, old_session, new_session) => {
+    (some(was), some(session)) = (old_session, new_session) else return true
+    session.party == was.party
+  })
+}
+
 // ## Notices
 
 pub fn Sessions.tell(edit self, id: SessionId, notice: Notice) {

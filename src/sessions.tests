@@ -1,3 +1,6 @@
+import ./helpers
+import ./state { State }
+
 test "an apartment's ninth handset replaces its oldest" {
   var sessions = Sessions()
   party = Party.guest(Guest { apartment: "201", stay_number: 1 })
@@ -21,3 +24,12 @@ test "a session that never reads is ended, and leaves nothing behind" {
 }
 
 expect Line.panel("101").key() != Line.apartment("101").key()
+
+test "the store refuses to hand a session to someone else" {
+  var before = State {}
+  (id, now) = (SessionId(1), Moment.epoch())
+  before.sessions.open(id, :panel("gate"), now)
+  promoted = Session { party: :desk, since: now }
+  expect helpers.rule_broken_by(before, now, state => state.sessions.by_id.put(id, promoted))
+    == "a session never comes to speak for someone else"
+}

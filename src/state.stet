@@ -56,6 +56,12 @@ pub State is saved_state.Stored {
       proved require stays.revives_nobody(before.stays, after.stays, tx.now)
     }
 
+    kept_parties = tx.keeps_rule(
+      "a session never comes to speak for someone else",
+      after.sessions.changes_no_party(before.sessions),
+    )
+    proved require kept_parties
+
     kept_approvals = tx.keeps_rule(
       "a visit begins only as its host ends its call",
       begins_only_approved_visits(before, after, tx.now),
@@ -118,6 +124,12 @@ pub fn State.closed(self) -> Set<Name> {
   claim every place: Name { result.has(place) == @closures.has(place) }
 
   Set.of(@closures.all().keys())
+}
+
+pub spec fn State.saves_same_as(self, other: State) -> Bool {
+  identical(@stays, other.stays)
+    and identical(@closures, other.closures)
+    and identical(@visits, other.visits)
 }
 
 pub spec fn State.is_former_guest(self, session: SessionId, now: Moment) -> Bool {

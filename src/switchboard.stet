@@ -98,6 +98,8 @@ pub fn ring_newcomer(edit state: State, session: SessionId, line: Line) {
 }
 
 pub fn time_out_calls(edit state: State, now: Moment) {
+  claim state.saves_same_as(old state)
+
   for (id, call) in state.calls.all().to_list() {
     if not call.is_overdue(now) { continue }
     var timed_out = call
