@@ -107,22 +107,8 @@ pub fn show_pass(
   code_hash: Hash,
   now: Moment,
 ) -> Admission {
-  // It takes the next pass of one visit, whose host is still staying, and leaves the others alone.
   claim if succeeds {
-    any id: CallId {
-      (old state).visits.row(id) is some(visit)
-        and is_next_pass(visit, building, panel, code_hash, now)
-        and (if visit.host is :guest(guest) { state.stays.is_staying(guest, now) })
-        and state.visits.differs_only_at(old state.visits, id)
-        and building.area_of_panel(panel) is some(here)
-        and match result {
-          :open(door) => has_moved_on(visit, state.visits.row(id), door, now)
-            and is_way(visit.doors(), building, state.closed(), here, visit.goal)
-          :detour(passes) => is_saved(state.visits.row(id), visit.host, visit.goal, passes, now)
-            and is_way(doors_of(passes), building, state.closed(), here, visit.goal)
-            and not is_way(visit.doors(), building, state.closed(), here, visit.goal)
-        }
-    }
+    took_pass(old state, state, building, panel, code_hash, now, result)
   }
 
   // A detour carries over none of the old codes.
@@ -168,6 +154,34 @@ fn can_go_on(visit: Visit, building: Building, closed: Set<Name>, start: Name) -
   var ahead = List<Door>()
   for stub in visit.stubs { ahead.push(building.doors.get(stub.door) else return false) }
   routes.is_route(ahead, closed, start, visit.goal)
+}
+
+// The code was the next pass of one visit, whose host is still staying, and the others are left
+// alone. Its door opens if the whole way from here is open, and otherwise it's swapped for one that
+// is.
+pub spec fn took_pass(
+  before: State,
+  after: State,
+  building: Building,
+  panel: Name,
+  code_hash: Hash,
+  now: Moment,
+  admission: Admission,
+) -> Bool {
+  any id: CallId {
+    before.visits.row(id) is some(visit)
+      and is_next_pass(visit, building, panel, code_hash, now)
+      and (if visit.host is :guest(guest) { before.stays.is_staying(guest, now) })
+      and after.visits.differs_only_at(before.visits, id)
+      and building.area_of_panel(panel) is some(here)
+      and match admission {
+        :open(door) => has_moved_on(visit, after.visits.row(id), door, now)
+          and is_way(visit.doors(), building, before.closed(), here, visit.goal)
+        :detour(passes) => is_saved(after.visits.row(id), visit.host, visit.goal, passes, now)
+          and is_way(doors_of(passes), building, before.closed(), here, visit.goal)
+          and not is_way(visit.doors(), building, before.closed(), here, visit.goal)
+      }
+  }
 }
 
 // The code is the visit's next, this is its door's panel, and its three minutes aren't up.

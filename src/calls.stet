@@ -32,6 +32,11 @@ pub type Call {
   pub readonly stage: Stage = :ringing,
   pub readonly since: Moment,  // When its time limit began.
 }
+  // A call keeps its visitor, where they are and what they asked for.
+  claim every method {
+    (@visitor, @panel, @dial.callee) == old (@visitor, @panel, @dial.callee)
+      and (if old @dial.step_free { @dial.step_free })
+  }
 
 pub fn Call.new(visitor: SessionId, panel: Name, dial: Dial, now: Moment) -> Call {
   Call { visitor, panel, dial, callee: dial.callee, since: now }

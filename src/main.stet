@@ -9,12 +9,24 @@ import tasks
 import server/config
 import server/listener
 import server/saved_state
+import ./admission
+import ./relay
+import ./stays { Stays }
+import ./visits { Visit }
 import ./building { Building, Plan }
 import ./names { Name }
 import ./sign_in { DeviceTokens }
 import ./state { database }
 import ./talk
 import ./timers
+
+// The claims on these callers cover every way to issue a pass or to manage a stay.
+claim never uses Visit.new except [admission.admit, admission.show_pass]
+claim never uses admission.admit except [relay.run]
+claim never uses admission.show_pass except [relay.run]
+claim never uses Stays.check_in except [relay.run]
+claim never uses Stays.check_out except [relay.run]
+claim never uses Stays.move_end except [relay.run]
 
 data Options is cli.Cli {
   listen: net.Address,  // where panels, handsets and desks connect

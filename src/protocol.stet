@@ -88,6 +88,8 @@ pub type Notice =
   | passes(id: CallId, passes: List<Pass>)
 
 pub fn Notice.line(self) -> Text {
+  claim not result.starts_with("OPEN")
+
   match self {
     :ring(id, panel, dial) => "RING {id} {panel} {describe_dial(dial)}"
     :hear(id, speech) => "HEAR {id} {speech}"
@@ -107,6 +109,8 @@ fn describe_dial(dial: Dial) -> Text {
 }
 
 pub fn listing(heading: Str, words: [Text]) -> Text {
+  claim result.starts_with(heading)
+
   var line: Text = heading
   for word in words { line.add(" {word}") }
   line

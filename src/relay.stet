@@ -1,6 +1,6 @@
 // What the relay does for a session. Nothing here waits. Each function edits a draft of the State,
 // which is dropped if the function fails.
-import ./admission
+import ./admission { Admission }
 import ./building { Building }
 import ./desk
 import ./names { Name }
@@ -77,6 +77,18 @@ pub fn run(
       and (old state).sessions.party_of(session) == party_of(visit.host)
       and state.visits.row(id) is none
       and state.visits.differs_only_at(old state.visits, id)
+  }
+
+  // The one reply that unlocks a door is only given for a good pass, at that door's own panel.
+  claim if succeeds and result.starts_with("OPEN") { request is :show_pass(_) }
+  claim if succeeds and request is :show_pass(code) {
+    (old state).sessions.party_of(session) is some(:panel(panel)) and any outcome: Admission {
+      admission.took_pass(old state, state, building, panel, secrets.hash(code), now, outcome)
+        and match outcome {
+          :open(door) => result == "OPEN {door.name}"
+          :detour(passes) => result == protocol.pass_listing("DETOUR", passes)
+        }
+    }
   }
 
   // What the desk is told has been done, has been.

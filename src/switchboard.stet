@@ -6,7 +6,7 @@ import ./calls { Call, CallId, Dial }
 import ./names { Name }
 import ./protocol { Approval, Notice, Speech }
 import ./refusal { Refusal }
-import ./sessions { Line, SessionId }
+import ./sessions { Line, SessionId, Sessions }
 import ./state { State }
 import ./visits { Host }
 
@@ -58,6 +58,25 @@ pub fn approve(
       (:talking(answerer), _) => answerer == session
       (:declined | :over, _) => false
     }
+  }
+
+  // The visit's passes lead from the calling panel to this host, without steps if either end asked
+  // for that. They're the ones that the visitor is sent.
+  claim if succeeds and (old state).calls.row(approval.id) is some(approved) {
+    building.area_of_panel(approved.panel) is some(start)
+      and admission.goal_of(building, host, approved.dial.step_free or approval.step_free)
+        is some(goal)
+      and admission.is_way(result, building, (old state).closed(), start, goal)
+      and any Sessions.tell(_, hearer, notice) returned _ {
+        hearer == approved.visitor
+          and notice is :passes(_, sent)
+          and admission.doors_of(sent) == result
+          and admission.is_saved(state.visits.row(approval.id), host, goal, sent, now)
+      }
+  }
+
+  claim before Sessions.tell(_, hearer, notice) {
+    if notice is :passes(_, _) { (old state).calls.row(approval.id)?.visitor == hearer }
   }
 
   id = approval.id
