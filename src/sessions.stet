@@ -29,7 +29,15 @@ table max_sessions(line: Line) -> Int {
   :desk         => 32
 }
 
-pub fn Line.key(self) -> Text { "{self}" }
+pub fn Line.key(self) -> Text {
+  match self {
+    :panel(name) => "panel {name}"
+    :apartment(name) => "apartment {name}"
+    :desk => "desk"
+  }
+}
+
+proof fn keys_differ(a: Line, b: Line) { claim a == b or a.key() != b.key() }
 
 // A session with a `goodbye` is over, and is only waiting for its connection to close.
 data Session { party: Party, since: Moment, goodbye: Goodbye? = none }
@@ -53,6 +61,12 @@ pub fn Sessions.new() -> Sessions { Sessions {} }
 
 // The oldest comes first.
 fn Sessions.on_line(self, line: Line) -> List<SessionId> {
+  claim every id in result { @party_of(id)?.line() == line }
+
+  prove every other: Line { other == line or other.key() != line.key() } by {
+    keys_differ(other, line)
+  }
+
   @by_id.all_by(it => it.line).under(line.key()).keys()
 }
 
@@ -93,21 +107,48 @@ pub fn Sessions.changes_no_party(self, before: Sessions) -> Bool {
 
 // ## Notices
 
+// This session is the same in both, and has the same notices waiting.
+pub spec fn Sessions.agrees_on(self, other: Sessions, id: SessionId) -> Bool {
+  @by_id.row(id) == other.by_id.row(id)
+    and @unread.count_in(:under(id)) == other.unread.count_in(:under(id))
+    and every position: Int {
+      @unread.row((id, position)) == other.unread.row((id, position))
+    }
+}
+
 pub fn Sessions.tell(edit self, id: SessionId, notice: Notice) {
+  claim every other: SessionId { other == id or @agrees_on(old self, other) }
+
   position = @unread_count(id)
   if position >= max_unread_notices { return @dismiss(id, :too_slow) }
   @unread.insert((id, position), notice)
 }
 
 pub fn Sessions.tell_line(edit self, line: Line, notice: Notice) {
+  // No device on another line hears it.
+  claim every id: SessionId {
+    (old self).party_of(id)?.line() == line or @agrees_on(old self, id)
+  }
+
   for id in @on_line(line) { @tell(id, notice) }
 }
 
 pub fn Sessions.unread_count(self, id: SessionId) -> Int { @unread.count_under(id) }
 
 pub fn Sessions.take_notices(edit self, id: SessionId) -> List<Notice> {
+  claim every other: SessionId { other == id or @agrees_on(old self, other) }
+  claim every notice in result {
+    any position: Int { (old self).unread.row((id, position)) == notice }
+  }
+
   var notices = List<Notice>()
   for (key, notice) in @unread.all().under(id).to_list() {
+    invariant every other: SessionId { other == id or @agrees_on(old self, other) }
+    invariant every taken in notices {
+      any position: Int { (old self).unread.row((id, position)) == taken }
+    }
+
+    prove key.0 == id
     @unread.remove(key)
     notices.push(notice)
   }
