@@ -4,6 +4,7 @@ import ./admission { Admission }
 import ./building { Building }
 import ./desk
 import ./names { Name }
+import ./privacy { is_hidden }
 import ./protocol { Notice, Request }
 import ./refusal { Refusal }
 import ./secrets
@@ -19,6 +20,7 @@ pub fn join(edit state: State, session: SessionId, party: Party, now: Moment) ->
   claim if party is :guest(guest) and not (old state).stays.is_staying(guest, now) { fails }
   claim if succeeds { state.sessions.party_of(session) == party }
   claim state.saves_same_as(old state)
+  claim if party is not :panel(_) { is_hidden(old state, state) }
 
   state.sessions.open(session, party, now)
   switchboard.ring_newcomer(edit state, session, party.line())
@@ -31,6 +33,10 @@ pub fn join(edit state: State, session: SessionId, party: Party, now: Moment) ->
 
 pub fn leave(edit state: State, session: SessionId) {
   claim state.saves_same_as(old state)
+  claim if not privacy.is_panel(old state, session)
+      and not privacy.is_in_a_call(old state, session) {
+    is_hidden(old state, state)
+  }
 
   switchboard.hang_up_all(edit state, session)
   state.sessions.close(session)
@@ -89,6 +95,12 @@ pub fn run(
           :detour(passes) => result == protocol.pass_listing("DETOUR", passes)
         }
     }
+  }
+
+  // Visitors see nothing of any request but these.
+  claim if succeeds
+      and request is not :call(_) | :answer(_) | :say(_, _) | :hang_up(_) | :approve(_) {
+    is_hidden(old state, state)
   }
 
   // What the desk is told has been done, has been.
@@ -206,6 +218,7 @@ pub fn has_news(state: State, session: SessionId, now: Moment) -> Bool {
 pub fn collect_news(edit state: State, session: SessionId, now: Moment) -> List<Notice> {
   claim if (old state).is_former_guest(session, now) { fails }
   claim state.saves_same_as(old state)
+  claim if not privacy.is_panel(old state, session) { is_hidden(old state, state) }
 
   _ = state.identify(session, now)
   state.sessions.take_notices(session)

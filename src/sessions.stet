@@ -83,6 +83,8 @@ fn Sessions.dismiss(edit self, id: SessionId, goodbye: Goodbye) {
 }
 
 pub fn Sessions.close(edit self, id: SessionId) {
+  claim every other: SessionId { other == id or @agrees_on(old self, other) }
+
   _ = @take_notices(id)
   @by_id.remove(id)
 }

@@ -13,6 +13,11 @@ pub data CallIndexes { participant: store.Index<SessionId>, ringing_line: store.
 
 pub CallIndexes is store.Indexes<CallId, Call> {
   fn add_keys(edit self, _id: CallId, call: Call) {
+    claim every session: SessionId {
+      @participant.has(session)
+        == ((old @participant).has(session) or call.participants().has(session))
+    }
+
     for session in call.participants() { @participant.add(session) }
     if call.ringing_line() is some(line) { @ringing_line.add(line.key()) }
   }

@@ -4,6 +4,7 @@ import ./admission
 import ./building { Building }
 import ./calls { Call, CallId, Dial }
 import ./names { Name }
+import ./privacy
 import ./protocol { Approval, Notice, Speech }
 import ./refusal { Refusal }
 import ./sessions { Line, SessionId, Sessions }
@@ -102,7 +103,13 @@ pub fn hang_up(edit state: State, session: SessionId, id: CallId) {
 }
 
 pub fn hang_up_all(edit state: State, session: SessionId) {
+  claim privacy.is_in_a_call(old state, session) or identical(state, old state)
+
   for (id, call) in state.calls.all_with_key(it => it.participant, session).to_list() {
+    invariant privacy.is_in_a_call(old state, session) or identical(state, old state)
+
+    prove (old state).calls.row(id) == call
+    prove call.participants().has(session)
     var ended = call
     ended.end()
     publish(edit state, id, ended)
@@ -111,6 +118,9 @@ pub fn hang_up_all(edit state: State, session: SessionId) {
 
 // Rings a device that has just signed in, for the calls that are already waiting on its line.
 pub fn ring_newcomer(edit state: State, session: SessionId, line: Line) {
+  claim identical(state, State { ..old state, sessions: state.sessions })
+  claim state.sessions.party_of(session) == (old state).sessions.party_of(session)
+
   for (id, call) in state.calls.all_with_key(it => it.ringing_line, line.key()).to_list() {
     state.sessions.tell(session, ring_notice(id, call))
   }
