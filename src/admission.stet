@@ -116,22 +116,14 @@ pub fn show_pass(
     every pass in passes { secrets.generate returned pass.code }
   }
 
-  // A good pass isn't denied.
-  claim if fails Refusal.denied {
-    every id: CallId {
-      if (old state).visits.row(id) is some(visit)
-          and is_next_pass(visit, building, panel, code_hash, now) {
-        visit.host is :guest(guest) and not state.stays.is_staying(guest, now)
-      }
-    }
-  }
+  // Every bad pass gets the same refusal, which says nothing about its host, and no good one does.
+  claim (fails Refusal.denied) == not is_good_pass(old state, building, panel, code_hash, now)
 
   // No door opens if it's closed, or leads into a closed area.
   claim if succeeds and result is :open(door) {
     not state.closures.has(door.name) and not state.closures.has(door.to)
   }
 
-  // Every bad pass gets the same refusal, which says nothing about its host.
   var (id, visit) = state.visits.find(it => it.next_code, code_hash) else fail Refusal.denied
   if visit.host is :guest(guest) and not state.stays.is_staying(guest, now) { fail Refusal.denied }
   name = visit.door_for(code_hash, now) else fail Refusal.denied
@@ -154,6 +146,20 @@ fn can_go_on(visit: Visit, building: Building, closed: Set<Name>, start: Name) -
   var ahead = List<Door>()
   for stub in visit.stubs { ahead.push(building.doors.get(stub.door) else return false) }
   routes.is_route(ahead, closed, start, visit.goal)
+}
+
+pub spec fn is_good_pass(
+  state: State,
+  building: Building,
+  panel: Name,
+  code_hash: Hash,
+  now: Moment,
+) -> Bool {
+  any id: CallId {
+    state.visits.row(id) is some(visit)
+      and is_next_pass(visit, building, panel, code_hash, now)
+      and (if visit.host is :guest(guest) { state.stays.is_staying(guest, now) })
+  }
 }
 
 // The code was the next pass of one visit, whose host is still staying, and the others are left

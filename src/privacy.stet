@@ -1,5 +1,13 @@
 // Proves that a visitor can't tell an empty apartment from one where nobody picks up. None of this
 // runs.
+import codec
+import ./admission
+import ./building { Building }
+import ./names { Name }
+import ./protocol { Request }
+import ./refusal { Goodbye, Refusal }
+import ./relay
+import ./secrets
 import ./calls { Call, CallId }
 import ./sessions { SessionId }
 import ./state { State }
@@ -34,4 +42,131 @@ pub spec fn is_in_a_call(state: State, session: SessionId) -> Bool {
     state.calls.row(id) is some(call)
       and (call.visitor == session or call.stage == :talking(session))
   }
+}
+
+// ## A panel's own requests
+
+// The visitor is in a call that has been picked up, or showing a pass that's good. (A call that's
+// over has no row.)
+spec fn has_reached_host(
+  state: State,
+  building: Building,
+  panel: Name,
+  request: Request,
+  now: Moment,
+) -> Bool {
+  match request {
+    :say(id, _) | :hang_up(id) => state.calls.row(id)?.stage is some(:talking(_) | :over)
+    :show_pass(code) => admission.is_good_pass(state, building, panel, secrets.hash(code), now)
+    else => false
+  }
+}
+
+// Why a request is refused, for a visitor who hasn't reached a host. No stay is looked at.
+spec fn refusal_of(
+  state: State,
+  building: Building,
+  visitor: SessionId,
+  request: Request,
+) -> Refusal? {
+  match request {
+    :ping => none
+    :call(dial) if dial.callee is :apartment(name) and building.area_of_apartment(name) is none =>
+      :no_such_apartment
+    :call(_) => if is_in_a_call(state, visitor) { :in_a_call } else { none }
+    :say(id, _) | :hang_up(id) if state.calls.row(id)?.visitor != visitor => :no_such_call
+    :say(_, _) => :not_answered
+    :hang_up(_) => none
+    :show_pass(_) => :denied
+    else => :not_allowed
+  }
+}
+
+type Outcome = replied(Text) | refused(Refusal) | dismissed(Goodbye)
+
+fn outcome_of(
+  edit state: State,
+  building: Building,
+  visitor: SessionId,
+  request: Request,
+  now: Moment,
+) -> Outcome {
+  claim if (old state).sessions.party_of(visitor) is some(:panel(panel))
+      and not has_reached_host(old state, building, panel, request, now) {
+    if (old state).sessions.goodbye_of(visitor) is some(goodbye) {
+      result == :dismissed(goodbye)
+    } else if refusal_of(old state, building, visitor, request) is some(refusal) {
+      result == :refused(refusal)
+    } else {
+      result is :replied(_)
+    }
+  }
+
+  claim if result is :replied(reply) and request is :ping {
+    reply == "OK" and identical(state, old state)
+  }
+
+  claim if result is :replied(reply)
+      and request is :hang_up(id)
+      and is_panel(old state, visitor)
+      and (old state).calls.row(id)?.stage is some(:ringing | :declined) {
+    reply == "OK"
+      and state.calls.row(id) is none
+      and state.calls.differs_only_at(old state.calls, id)
+      and state.sessions.has_told(old state.sessions, visitor, :progress(id, :ended))
+  }
+
+  claim if result is :replied(reply)
+      and request is :call(dial)
+      and (old state).sessions.party_of(visitor) is some(:panel(panel)) {
+    any Random.bytes(_) returned drawn {
+      reply == "OK {codec.hex(drawn)}"
+        and state.calls.row(codec.hex(drawn)) == Call(visitor, panel, dial, now)
+        and state.calls.differs_only_at(old state.calls, codec.hex(drawn))
+        and state.sessions.agrees_on(old state.sessions, visitor)
+    }
+  }
+
+  reply = relay.run(edit state, building, visitor, request, now) catch e {
+    return match e {
+      Refusal(reason) => :refused(reason)
+      Goodbye(reason) => :dismissed(reason)
+    }
+  }
+
+  :replied(reply)
+}
+
+// Any other request of a panel's gets the same reply or refusal in two states that look the same,
+// and they go on looking the same. The store drops the edits of a request that's refused.
+pub fn replies_agree(
+  edit a: State,
+  edit b: State,
+  building: Building,
+  visitor: SessionId,
+  request: Request,
+  now: Moment,
+  random_id: List<u8>,
+) -> ProofOnly<Bool> fails nothing {
+  claim if every Random.bytes(_) returned drawn { drawn == random_id } { result }
+
+  spec applies = a.sessions.party_of(visitor) is some(:panel(panel))
+    and looks_same(a, b, visitor)
+    and not has_reached_host(a, building, panel, request, now)
+    and not has_reached_host(b, building, panel, request, now)
+  prove if applies { is_in_a_call(a, visitor) == is_in_a_call(b, visitor) }
+  in_a = outcome_of(edit a, building, visitor, request, now)
+  in_b = outcome_of(edit b, building, visitor, request, now)
+  spec agree = in_a == in_b and (if in_a is :replied(_) { looks_same(a, b, visitor) })
+  prove if applies and request is not :call(_) | :show_pass(_) | :say(_, _) | :hang_up(_) { agree }
+  prove if applies and request is :show_pass(_) { agree }
+  prove if applies and request is :say(_, _) { agree }
+  prove if applies and request is :hang_up(_) { agree }
+  prove if applies
+      and request is :call(_)
+      and (every Random.bytes(_) returned drawn { drawn == random_id }) {
+    agree
+  }
+
+  proof_only(if applies { agree })
 }

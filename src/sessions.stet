@@ -92,6 +92,8 @@ pub fn Sessions.close(edit self, id: SessionId) {
 // This is for rules and claims. It has an answer even for a session that's over.
 pub fn Sessions.party_of(self, id: SessionId) -> Party? { @by_id.get(id)?.party }
 
+pub spec fn Sessions.goodbye_of(self, id: SessionId) -> Goodbye? { (try @by_id.row(id)).goodbye }
+
 // Returns who signed in. That may be a guest who has since left, so ask `State.identify`.
 pub fn Sessions.signed_in_as(self, id: SessionId) -> Party fails Goodbye {
   session = @by_id.get(id) else panic("a session is open for as long as its connection")
@@ -118,7 +120,25 @@ pub spec fn Sessions.agrees_on(self, other: Sessions, id: SessionId) -> Bool {
     }
 }
 
+// This notice has joined the end of the session's queue, or else has overflowed it.
+pub spec fn Sessions.has_told(self, before: Sessions, id: SessionId, notice: Notice) -> Bool {
+  count = before.unread.count_in(:under(id))
+  fits = count < max_unread_notices
+  @unread.count_in(:under(id)) == (if fits { count + 1 } else { count })
+    and @by_id.row(id)
+      == (if not fits and before.by_id.row(id) is some(session) {
+        Session { ..session, goodbye: :too_slow }
+      } else {
+        before.by_id.row(id)
+      })
+    and every position: Int {
+      @unread.row((id, position))
+        == if fits and position == count { notice } else { before.unread.row((id, position)) }
+    }
+}
+
 pub fn Sessions.tell(edit self, id: SessionId, notice: Notice) {
+  claim @has_told(old self, id, notice)
   claim every other: SessionId { other == id or @agrees_on(old self, other) }
 
   position = @unread_count(id)

@@ -21,6 +21,15 @@ pub fn place_call(
   dial: Dial,
   now: Moment,
 ) -> CallId {
+  claim fails == privacy.is_in_a_call(old state, visitor)
+  claim if succeeds {
+    state.calls.row(result) == Call(visitor, panel, dial, now)
+      and state.calls.differs_only_at(old state.calls, result)
+      and (if privacy.is_panel(old state, visitor) {
+        state.sessions.agrees_on(old state.sessions, visitor)
+      })
+  }
+
   if state.calls.count_by(it => it.participant, visitor) > 0 { fail Refusal.in_a_call }
 
   id = codec.hex(Random.bytes(8))
@@ -143,6 +152,20 @@ fn find_call(state: State, id: CallId) -> Call {
 
 // Stores a call that has changed, and tells each device of any difference that it can see.
 fn publish(edit state: State, id: CallId, take after: Call) {
+  claim state.calls.differs_only_at(old state.calls, id)
+  claim state.calls.row(id) == if after.stage is :over { none } else { some(after) }
+
+  // A panel hears of its own call's progress, and of nothing else.
+  claim every visitor: SessionId {
+    if privacy.is_panel(old state, visitor) and (old state).calls.row(id) is some(was) {
+      if not was.participants().has(visitor) or was.progress() == after.progress() {
+        state.sessions.agrees_on(old state.sessions, visitor)
+      } else if was.stage is not :talking(_) {
+        state.sessions.has_told(old state.sessions, visitor, :progress(id, after.progress()))
+      }
+    }
+  }
+
   before = state.calls.get(id) else panic("only a call in progress can change")
   if after.progress() != before.progress() {
     for session in before.participants() {
