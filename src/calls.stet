@@ -32,6 +32,9 @@ pub type Call {
   pub readonly stage: Stage = :ringing,
   pub readonly since: Moment,  // When its time limit began.
 }
+  // A call never goes to an apartment other than the one that was dialed.
+  claim @callee == @dial.callee or @callee is :desk
+
   // A call keeps its visitor, where they are and what they asked for.
   claim every method {
     (@visitor, @panel, @dial.callee) == old (@visitor, @panel, @dial.callee)

@@ -11,6 +11,7 @@ import ./secrets
 import ./calls { Call, CallId }
 import ./sessions { SessionId }
 import ./state { State }
+import ./switchboard
 
 // Two states look the same from this panel's session if it has the same notices waiting, and the
 // calls look the same. They may differ in any way in stays, in handsets, and in who has declined.
@@ -169,4 +170,38 @@ pub fn replies_agree(
   }
 
   proof_only(if applies { agree })
+}
+
+// ## The passing of time
+
+// This panel's call hasn't been picked up, and it has no other.
+pub spec fn is_waiting_on(state: State, visitor: SessionId, id: CallId) -> Bool {
+  is_panel(state, visitor)
+    and state.calls.row(id) is some(call)
+    and call.visitor == visitor
+    and call.stage is :ringing | :declined
+    and every other: CallId {
+      if other != id and state.calls.row(other) is some(other_call) {
+        other_call.visitor != visitor and other_call.stage != :talking(visitor)
+      }
+    }
+}
+
+// Two states that look the same to a waiting visitor still do after a tick of the timer. So the
+// call is transferred or ended on the same tick in both.
+pub fn ticks_agree(
+  edit a: State,
+  edit b: State,
+  visitor: SessionId,
+  id: CallId,
+  now: Moment,
+) -> ProofOnly<Bool> fails nothing {
+  claim result
+
+  spec applies = is_waiting_on(a, visitor, id) and looks_same(a, b, visitor)
+  prove if applies { is_waiting_on(b, visitor, id) }
+  switchboard.time_out_calls(edit a, now)
+  switchboard.time_out_calls(edit b, now)
+  prove if applies { a.sessions.agrees_on(b.sessions, visitor) }
+  proof_only(if applies { looks_same(a, b, visitor) })
 }

@@ -72,6 +72,7 @@ pub fn run(
   }
 
   // A device acts only in its own name, and on what it asked for.
+  claim state.sessions.has_same_parties(old state.sessions)
   claim before switchboard.approve(_, _, approver, host, approval, _) {
     approver == session
       and (old state).sessions.party_of(session) == party_of(host)

@@ -101,6 +101,10 @@ pub fn Sessions.signed_in_as(self, id: SessionId) -> Party fails Goodbye {
   session.party
 }
 
+pub spec fn Sessions.has_same_parties(self, other: Sessions) -> Bool {
+  every id: SessionId { @by_id.row(id)?.party == other.by_id.row(id)?.party }
+}
+
 // `State.rules` holds every change to this.
 pub fn Sessions.changes_no_party(self, before: Sessions) -> Bool {
   @by_id.all_changes(before.by_id, (_, old_session, new_session) => {
@@ -138,7 +142,7 @@ pub spec fn Sessions.has_told(self, before: Sessions, id: SessionId, notice: Not
 }
 
 pub fn Sessions.tell(edit self, id: SessionId, notice: Notice) {
-  claim @has_told(old self, id, notice)
+  claim @has_told(old self, id, notice) and @has_same_parties(old self)
   claim every other: SessionId { other == id or @agrees_on(old self, other) }
 
   position = @unread_count(id)
@@ -147,6 +151,8 @@ pub fn Sessions.tell(edit self, id: SessionId, notice: Notice) {
 }
 
 pub fn Sessions.tell_line(edit self, line: Line, notice: Notice) {
+  claim @has_same_parties(old self)
+
   // No device on another line hears it.
   claim every id: SessionId {
     (old self).party_of(id)?.line() == line or @agrees_on(old self, id)

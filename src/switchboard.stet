@@ -2,7 +2,7 @@
 import codec
 import ./admission
 import ./building { Building }
-import ./calls { Call, CallId, Dial }
+import ./calls { Call, CallId, Dial, Progress }
 import ./names { Name }
 import ./privacy
 import ./protocol { Approval, Notice, Speech }
@@ -137,12 +137,77 @@ pub fn ring_newcomer(edit state: State, session: SessionId, line: Line) {
 
 pub fn time_out_calls(edit state: State, now: Moment) {
   claim state.saves_same_as(old state)
+  claim every id: CallId {
+    has_ticked((old state).calls.row(id), state.calls.row(id), now)
+  }
 
-  for (id, call) in state.calls.all().to_list() {
+  claim every visitor: SessionId, id: CallId {
+    if privacy.is_waiting_on(old state, visitor, id) {
+      has_heard_tick(old state, state, visitor, id, now)
+    }
+  }
+
+  rows = state.calls.all().to_list()
+  for done, (id, call) in rows {
+    invariant every other: CallId {
+      if (old state).calls.row(other) is none { state.calls.row(other) is none }
+    }
+
+    invariant every i in 0..done { has_ticked(rows[i].1, state.calls.row(rows[i].0), now) }
+    invariant every i in done..rows.size { state.calls.row(rows[i].0) == rows[i].1 }
+    invariant every visitor: SessionId, i: Int {
+      if 0 <= i < rows.size and privacy.is_waiting_on(old state, visitor, rows[i].0) {
+        if i < done {
+          has_heard_tick(old state, state, visitor, rows[i].0, now)
+        } else {
+          state.sessions.agrees_on(old state.sessions, visitor)
+        }
+      }
+    }
+
     if not call.is_overdue(now) { continue }
     var timed_out = call
     timed_out.time_out(now)
     publish(edit state, id, timed_out)
+  }
+}
+
+// A call rings for 30 s, or is talked on for 3 minutes. Then it goes to the desk if it was still
+// waiting for an apartment, and otherwise it ends.
+spec fn progress_due(call: Call, now: Moment) -> Progress? {
+  limit = if call.stage is :talking(_) { 3m } else { 30s }
+  if call.since <= now < call.since + limit { return none }
+  if call.callee is :apartment(_) and call.stage is :ringing | :declined {
+    :transferred
+  } else {
+    :ended
+  }
+}
+
+spec fn has_ticked(before: Call?, after: Call?, now: Moment) -> Bool {
+  was = before else return after is none
+  match progress_due(was, now) {
+    none => after == was
+    some(:transferred) => after is some(call)
+      and (call.visitor, call.panel, call.dial) == (was.visitor, was.panel, was.dial)
+      and call.callee is :desk
+      and call.stage is :ringing
+      and call.since == now
+    else => after is none
+  }
+}
+
+spec fn has_heard_tick(
+  before: State,
+  after: State,
+  visitor: SessionId,
+  id: CallId,
+  now: Moment,
+) -> Bool {
+  if before.calls.row(id) is some(call) and progress_due(call, now) is some(progress) {
+    after.sessions.has_told(before.sessions, visitor, :progress(id, progress))
+  } else {
+    after.sessions.agrees_on(before.sessions, visitor)
   }
 }
 
@@ -152,6 +217,7 @@ fn find_call(state: State, id: CallId) -> Call {
 
 // Stores a call that has changed, and tells each device of any difference that it can see.
 fn publish(edit state: State, id: CallId, take after: Call) {
+  claim state.sessions.has_same_parties(old state.sessions)
   claim state.calls.differs_only_at(old state.calls, id)
   claim state.calls.row(id) == if after.stage is :over { none } else { some(after) }
 
