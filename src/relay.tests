@@ -7,10 +7,13 @@ with Random = FakeRandom.new()
 
 type Seconds = Int where 0 <= it <= 200
 
+type Choice = Int where 0 <= it < 4
+
 // ## What a visitor can tell
 
+// What goes on in both worlds. The secret is who is in 201, and Bo is next door in 101.
 type Probe =
-  | dial
+  | dial(step_free: Bool)
   | speak
   | hang_up
   | try_to_approve
@@ -18,66 +21,165 @@ type Probe =
   | wait(Seconds)
   | desk_answers
   | desk_approves
+  | visit_bo(step_free: Bool)
+  | show_pass(Choice)  // One of the latest passes, or one that's made up.
+  | close(Choice)
+  | reopen(Choice)
+
+const places: List<Text> = ["stairs", "lobby", "elevator-2", "east-2"]
 
 // Everything that can go on in an apartment, short of picking up.
 type Secret = nothing | check_in(Seconds) | check_out | decline | read_rings | go_offline
 
-// Returns all that the gate's panel is sent, with the calls' random ids left out.
-fn seen_at_gate(steps: [(Secret, Probe)]) -> Text {
-  var bench = Bench(), seen = "", id = "no-call", ids = List<Text>()
+data World {
+  bench: Bench,
+  seen: Text = "",                 // All that the panels have been sent.
+  id: Text = "no-call",            // The latest call.
+  codes: Map<Text, Text> = Map(),  // The latest passes.
+  randoms: List<Text> = [],        // Every id and code so far.
+}
+
+fn World.new() -> World {
+  var bench = Bench()
+  bench.check_in("bo", "101", 1000h)
+  World { bench }
+}
+
+fn World.see(edit self, lines: Str) {
+  @seen.add("{lines}\n")
+  codes = codes_in(lines)
+  @randoms.append(codes.values())
+  if not codes.is_empty() { @codes = codes }
+}
+
+fn World.dial(edit self, apartment: Str, step_free: Bool) -> ignorable Bool {
+  reply = @bench.send("gate", "CALL {apartment}{if step_free { " step-free" } else { "" }}")
+  @see(reply)
+  @id = reply.strip_prefix("OK ") else return false
+  @randoms.push(@id)
+  true
+}
+
+fn World.act_in_secret(edit self, secret: Secret) {
+  is_online = @bench.devices.has("ann")
+  match secret {
+    :nothing => {}
+    :check_in(length) => if not codes_in(@bench.ask("desk", "STAYS")).has("201") {
+      @bench.check_in("ann", "201", 1s * (1 + length))
+    }
+    :check_out => _ = @bench.send("desk", "CHECKOUT 201")
+    :decline => if is_online { _ = @bench.send("ann", "DECLINE {@id}") }
+    :read_rings => if is_online { _ = @bench.hears("ann") }
+    :go_offline => if @bench.devices.swap_remove("ann") is some(session) {
+      leave(edit @bench.state, session)
+    }
+  }
+}
+
+fn World.probe(edit self, probe: Probe) {
+  match probe {
+    :dial(step_free) => @dial("201", step_free)
+    :speak => @see(@bench.send("gate", "SAY {@id} hello"))
+    :hang_up => @see(@bench.send("gate", "HANGUP {@id}"))
+    :try_to_approve => @see(@bench.send("gate", "APPROVE {@id}"))
+    :ask_for_stays => @see(@bench.send("gate", "STAYS"))
+    :wait(seconds) => @bench.wait(1s * seconds)
+    :desk_answers => _ = @bench.send("desk", "ANSWER {@id}")
+    :desk_approves => _ = @bench.send("desk", "APPROVE {@id}")
+    :visit_bo(step_free) => if @dial("101", step_free) { _ = @bench.send("bo", "APPROVE {@id}") }
+    :show_pass(choice) => {
+      door = @codes.keys().get(choice) else "east-door"
+      panel = @bench.building.doors[door].panel_name()
+      @see(@bench.send(panel, "PASS {@codes.get(door) else "made-up"}"))
+    }
+    :close(choice) => @bench.ask("desk", "CLOSE {places[choice]}")
+    :reopen(choice) => @bench.ask("desk", "REOPEN {places[choice]}")
+  }
+
+  for panel in ["gate", "entrance", "stairs", "elevator", "east-door"] { @see(@bench.hears(panel)) }
+}
+
+// Returns all that the panels are sent, with each random id or code replaced by its number.
+fn seen_at_panels(take world: World, steps: [(Secret, Probe)]) -> Text {
   for (secret, probe) in steps {
-    is_online = bench.devices.has("ann")
-    match secret {
-      :nothing => {}
-      :check_in(length) => if bench.ask("desk", "STAYS") == "" {
-        bench.check_in("ann", "201", 1s * (1 + length))
-      }
-      :check_out => _ = bench.send("desk", "CHECKOUT 201")
-      :decline => if is_online { _ = bench.send("ann", "DECLINE {id}") }
-      :read_rings => if is_online { _ = bench.hears("ann") }
-      :go_offline => if bench.devices.swap_remove("ann") is some(session) {
-        leave(edit bench.state, session)
-      }
-    }
-
-    match probe {
-      :dial => {
-        reply = bench.send("gate", "CALL 201")
-        if reply.strip_prefix("OK ") is some(new_id) {
-          id = new_id
-          ids.push(id)
-        }
-
-        seen.add(reply)
-      }
-      :speak => seen.add(bench.send("gate", "SAY {id} hello"))
-      :hang_up => seen.add(bench.send("gate", "HANGUP {id}"))
-      :try_to_approve => seen.add(bench.send("gate", "APPROVE {id}"))
-      :ask_for_stays => seen.add(bench.send("gate", "STAYS"))
-      :wait(seconds) => bench.wait(1s * seconds)
-      :desk_answers => _ = bench.send("desk", "ANSWER {id}")
-      :desk_approves => _ = bench.send("desk", "APPROVE {id}")
-    }
-
-    seen.add(" / {bench.hears("gate")}\n")
+    world.act_in_secret(secret)
+    world.probe(probe)
   }
 
-  for random in ids + seen.words().filter_map(word => word.cut('=').1.map(code => "{code}")) {
-    seen = seen.replace(random, "")
-  }
-
+  var seen = take world.seen
+  for number, random in world.randoms { seen = seen.replace(random, "#{number}") }
   seen
 }
 
-test "a visitor sees the same whether or not anyone is staying" (steps: List<(Secret, Probe)>) {
-  occupied = [(Secret.check_in(200), Probe.dial)] + steps
-  expect seen_at_gate(occupied)
-    == seen_at_gate(occupied.map(((_, probe)) => (Secret.nothing, probe)))
+fn without_secrets(steps: [(Secret, Probe)]) -> List<(Secret, Probe)> {
+  steps.map(((_, probe)) => (Secret.nothing, probe))
+}
+
+test "a visitor sees the same whether or not anyone is staying" (
+  step_free: Bool,
+  steps: List<(Secret, Probe)>,
+) {
+  set_time_limit(120s)
+  occupied = [(Secret.check_in(200), Probe.dial(step_free))] + steps
+  expect seen_at_panels(World(), occupied) == seen_at_panels(World(), without_secrets(occupied))
+}
+
+// Generated steps seldom get as far as a detour, so this takes the visitor through every answer.
+test "a visitor sees the same in a closed building, and with passes to the desk or a neighbor" {
+  step_free = each(false, true)
+  probes: List<Probe> = [
+    :close(3),
+    :dial(step_free),
+    :speak,
+    :wait(30),
+    :close(1),
+    :desk_approves,
+    :reopen(1),
+    :desk_approves,
+    :show_pass(1),
+    :close(1),
+    :show_pass(0),
+    :reopen(1),
+    :show_pass(0),
+    :show_pass(3),
+    :visit_bo(false),
+    :close(0),
+    :show_pass(0),
+    :show_pass(0),
+    :dial(step_free),
+    :dial(step_free),
+    :hang_up,
+  ]
+
+  empty = seen_at_panels(World(), probes.map(probe => (Secret.nothing, probe)))
+  for answer in ["TRANSFERRED", "OPEN", "DETOUR", "no_route", "denied", "in_a_call"] {
+    expect empty.contains(answer)
+  }
+
+  var occupied = World()
+  occupied.act_in_secret(:check_in(each(10, 200)))
+  secret = each(Secret.nothing, :decline, :go_offline)
+  expect seen_at_panels(occupied, probes.map(probe => (secret, probe))) == empty
+}
+
+test "a pass whose host has left looks like one that they took back" (
+  steps: List<(Secret, Probe)>,
+) {
+  set_time_limit(120s)
+  var stayed = World()
+  stayed.act_in_secret(:check_in(200))
+  stayed.dial("201", step_free: false)
+  stayed.bench.ask("ann", "APPROVE {stayed.id}")
+  stayed.probe(:wait(1))
+
+  var left = copy stayed
+  stayed.bench.ask("ann", "REVOKE {stayed.id}")
+  left.act_in_secret(:check_out)
+  occupied = [(Secret.nothing, Probe.show_pass(0))] + steps
+  expect seen_at_panels(stayed, occupied) == seen_at_panels(left, without_secrets(occupied))
 }
 
 // ## Doors, against a model written from the spec
-
-type Choice = Int where 0 <= it < 4
 
 type Event =
   | change_guests
