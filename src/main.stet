@@ -11,6 +11,7 @@ import server/listener
 import server/saved_state
 import ./admission
 import ./relay
+import ./sessions { Sessions }
 import ./stays { Stays }
 import ./visits { Visit }
 import ./building { Building, Plan }
@@ -27,6 +28,10 @@ claim never uses admission.show_pass except [relay.run]
 claim never uses Stays.check_in except [relay.run]
 claim never uses Stays.check_out except [relay.run]
 claim never uses Stays.move_end except [relay.run]
+
+// A guest's stay is checked wherever a session begins or is handed its notices.
+claim never uses Sessions.open except [relay.join]
+claim never uses Sessions.take_notices except [relay.collect_news, Sessions.close]
 
 data Options is cli.Cli {
   listen: net.Address,  // where panels, handsets and desks connect
