@@ -154,6 +154,14 @@ test "a visitor isn't left with a pass for a door that a new plan has taken out"
   for door in detour { expect visitor.show(door) == "OPEN {door}" }
 }
 
+test "a pass is denied if a new plan has taken out its own door" {
+  var visitor = visitor_to("101"), plan = helpers.example_plan()
+  expect visitor.show("gate") == "OPEN gate"
+  plan.doors.retain(door => door.name != "stairs")
+  visitor.bench.building = Building(plan)
+  for panel in ["stairs", "entrance"] { expect visitor.show("stairs", at: panel) == "ERR denied" }
+}
+
 test "a host can take back their own approval, and nobody else's" {
   var visitor = visitor_to("201")
   visitor.bench.check_in("bo", "202")

@@ -41,7 +41,8 @@ pub fn Bench.check_in(edit self, device: Str, apartment: Str, length: Duration =
   @connect(device, :guest(guest))
 }
 
-// Returns the reply. As in the store, a request that fails changes nothing.
+// Returns the reply. As in the store, a request that fails changes nothing, and any other has to
+// keep the rules.
 pub fn Bench.send(edit self, device: Str, line: Str) -> Text {
   var draft = copy @state
   reply = relay.run(edit draft, @building, @devices[device], protocol.parse(line), @now) catch e {
@@ -51,6 +52,7 @@ pub fn Bench.send(edit self, device: Str, line: Str) -> Text {
     }
   }
 
+  expect helpers.rule_broken_between(@state, draft, @now) is none
   @state = draft
   reply
 }

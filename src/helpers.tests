@@ -21,8 +21,13 @@ pub fn codes_in(lines: Str) -> Map<Text, Text> {
 
 // Returns the name of the rule for which the store would refuse this change.
 pub fn rule_broken_by(before: State, now: Moment, change: fn(edit State)) -> Text? {
-  var after = copy before, tx = saved_state.fake_tx("", now)
+  var after = copy before
   change(edit after)
+  rule_broken_between(before, after, now)
+}
+
+pub fn rule_broken_between(before: State, after: State, now: Moment) -> Text? {
+  var tx = saved_state.fake_tx("", now)
   saved_state.run_rules(before, after, edit tx)
   tx.broken_rule.map(rule => "{rule.text()}")
 }

@@ -322,6 +322,34 @@ test "a visit and the closures outlast a power failure, and no code is saved or 
   })
 }
 
+test "a detour and a revocation outlast a power failure" {
+  with_ann(() => {
+    _ = connect_guest("bo", "203")
+    id = call("gate", "203")
+    expect send("bo", "APPROVE {id}").contains("east-terrace")
+    replaced = helpers.codes_in(receive("gate"))
+    expect send("desk", "CLOSE east-terrace") == "OK"
+    detour = helpers.codes_in(send("gate", "PASS {replaced["gate"]}"))
+    expect detour.has("west-terrace")
+
+    to_desk = call("gate", "desk")
+    expect send("desk", "APPROVE {to_desk}").lines().has("OK gate entrance")
+    revoked = helpers.codes_in(receive("gate"))
+    expect send("gate", "PASS {revoked["gate"]}") == "OPEN gate"
+    expect send("desk", "REVOKE {to_desk}").lines().has("OK")
+
+    power_loss()
+    start([])
+    reconnect_panel("gate")
+    connect_panel("entrance")
+    expect send("entrance", "PASS {revoked["entrance"]}") == "ERR denied"
+    expect send("gate", "PASS {replaced["gate"]}") == "ERR denied"
+    expect send("gate", "PASS {detour["gate"]}") == "OPEN gate"
+    expect send("entrance", "PASS {replaced["entrance"]}") == "ERR denied"
+    expect send("entrance", "PASS {detour["entrance"]}") == "OPEN entrance"
+  })
+}
+
 test "whatever fails, a pass never opens its door twice" {
   with_ann(() => {
     line = "PASS {approved_visitor()["gate"]}"
