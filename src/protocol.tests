@@ -1,0 +1,21 @@
+test "a request with a malformed argument is refused, and not guessed at" {
+  line = each(
+    "CALL 201 stepfree",
+    "CALL 201 ",
+    "CALL East",
+    "APPROVE id step-free now",
+    "PASS",
+    "PASS first second",
+    "CHECKOUT 201 202",
+    "CHECKOUT {"1".repeat(33)}",
+    "CHECKIN 201 tomorrow",
+    "UNTIL 201 2027-03-02T11:00:00",
+    "CLOSE lobby=now",
+  )
+  expect parse(line) fails Refusal.bad_arguments
+}
+
+test "a line that isn't text, or has no known verb, ends the connection" {
+  expect parse(concat(["PASS ", [u8(0xff)]])) fails Goodbye.unknown_command
+  expect parse(each("", " PING", "ping", "OPEN gate")) fails Goodbye.unknown_command
+}
