@@ -7,6 +7,8 @@ import ./state { State }
 
 // Returns the reply.
 pub fn run(edit state: State, building: Building, request: Management, now: Moment) -> Text {
+  claim if succeeds { not result.starts_with("OPEN") }
+
   match request {
     :check_in(apartment, until) => {
       if building.area_of_apartment(apartment) is none { fail Refusal.no_such_apartment }

@@ -164,6 +164,8 @@ fn run_for_panel(
   request: Request,
   now: Moment,
 ) -> Text {
+  claim if succeeds and request is not :show_pass(_) { not result.starts_with("OPEN") }
+
   match request {
     :call(dial) => {
       if dial.callee is :apartment(name) and building.area_of_apartment(name) is none {
@@ -194,6 +196,8 @@ fn run_for_host(
   request: Request,
   now: Moment,
 ) -> Text {
+  claim if succeeds { not result.starts_with("OPEN") }
+
   match request {
     :answer(id) => switchboard.answer(edit state, session, host.line(), id, now)
     :decline(id) => switchboard.decline(edit state, host.line(), id)

@@ -115,8 +115,6 @@ pub fn hang_up_all(edit state: State, session: SessionId) {
   claim privacy.is_in_a_call(old state, session) or identical(state, old state)
 
   for (id, call) in state.calls.all_with_key(it => it.participant, session).to_list() {
-    invariant privacy.is_in_a_call(old state, session) or identical(state, old state)
-
     prove (old state).calls.row(id) == call
     prove call.participants().has(session)
     var ended = call
