@@ -26,6 +26,10 @@ pub fn admit(
       and is_saved(state.visits.row(id), host, goal, result, now)
   }
 
+  claim if succeeds {
+    every pass in result { secrets.generate returned pass.code }
+  }
+
   claim state.visits.differs_only_at(old state.visits, id)
 
   if state.visits.has(id) { panic("a call's id is random, so no other visit has it") }
@@ -118,6 +122,17 @@ pub fn show_pass(
 
   // Every bad pass gets the same refusal, which says nothing about its host, and no good one does.
   claim (fails Refusal.denied) == not is_good_pass(old state, building, panel, code_hash, now)
+
+  // A good pass opens its door, unless the way ahead has closed.
+  claim every id: CallId {
+    if (old state).visits.row(id) is some(visit)
+        and is_next_pass(visit, building, panel, code_hash, now)
+        and (if visit.host is :guest(guest) { state.stays.is_staying(guest, now) })
+        and building.area_of_panel(panel) is some(here)
+        and is_way(visit.doors(), building, (old state).closed(), here, visit.goal) {
+      succeeds and result is :open(_)
+    }
+  }
 
   // No door opens if it's closed, or leads into a closed area.
   claim if succeeds and result is :open(door) {
