@@ -5,6 +5,8 @@
   So the desk's approval leads to the desk and no further, whichever apartment was dialed.
 - **Should a visitor hear that a guest declined?** That would show that somebody is staying there.
   So a declined call seems to ring on, and goes to the desk when an unanswered one would.
+- **May a denied pass hint that its host has left?** A former guest's passes have to stop working,
+  and their visitor will notice. So they get the same `ERR denied` as for a pass that was revoked.
 - **Do guests open doors for themselves through the relay?** The spec only describes visitors.
   So a guest opens doors only by approving a call, which may be their own.
 - **What does a call carry?** The spec names no audio format. The relay passes lines of text on
@@ -18,6 +20,7 @@
 5. Only the guest who was rung can let a visitor up to their apartment, and only the doors on the
    way there open.
 6. I'm never let into a closed corridor, or sent up steps when I asked for a step-free route.
+7. Only the front desk changes stays and closures.
 
 ## Other rules
 - An apartment has one stay at a time, which starts at check-in. There are no advance bookings.

@@ -85,32 +85,84 @@ Notices can arrive at any time, including just before a reply.
 
 ## What's proved
 
-These are about the functions that carry out requests, and rely on the store's own guarantees.
+The proofs are about the functions that carry out requests and act on time limits, for calls that
+don't panic. They rely on the store's own guarantees. They stop short of the connection: that a line
+is parsed correctly, run for the right session at the right time, and answered with just what those
+functions return, is only tested.
 
-- Once a guest has checked out or their time is up, their handset can do nothing and is handed no
-  notice. No later check-in or change of dates brings back a guest who was checked out.
-- A code opens a door only if it's the next of its visit, it's shown at that door's panel within
-  three minutes, and the guest who approved it is still staying. Opening the door takes that code
-  out of the visit.
-- No door opens if it's closed, leads into a closed area, or has steps on a step-free visit.
+**Former guests**
+
+- Once a guest has checked out or their time is up, their handset can't sign in, can do nothing and
+  is handed no notice. Their visitors' passes are denied.
+- No change to the store brings back a guest who has checked out, or extends a stay that has run
+  out. That covers changes that are written later. It assumes that the relay made the saved data.
+  A stay that has run out is safe from a clock that's set back once the timer has removed it.
+
+**Passes**
+
 - A call can be approved only from the apartment or desk that it's ringing, or by the device that
-  answered. The visit's destination is that host's own area, and a detour doesn't change it.
-- Declining changes neither the progress that a call shows its visitor, nor when it goes to the desk.
+  answered. It never goes to an apartment other than the one that was dialed.
+- An approval saves one newly drawn pass for each door of an open route from the calling panel to
+  that host's own area, and no others. Those are the passes that are queued for that panel. The
+  route has no steps if either end asked for that.
+- The only reply that begins with `OPEN` is to a code that's the next of its visit, shown at that
+  door's panel within three minutes, while its host is still staying and the whole way ahead is
+  open. Such a code does open its door. That takes it out of its visit, and leaves other visits
+  alone.
+- No door opens if it's closed, leads into a closed area, or has steps on a step-free visit.
+- A detour replaces all of a visit's passes with newly drawn ones, from that panel to the same goal.
+- Only its own host can revoke a visit, and that removes all of its passes. The timer removes just
+  the visits that have expired. No request but `APPROVE`, `PASS` and `REVOKE` touches a pass.
+- No change to the store begins a visit, except as it ends a call that this host had. None edits a
+  visit that has expired or whose host has left, or gives one another host or goal.
 
-**Checked on every search:** that the route is unbroken, open, and ends at the destination.
+**Who may do what**
+
+- A command is refused unless it's from a kind of device that the table above gives it to. No
+  request but the desk's changes a stay or a closure, and none but `REOPEN` lifts a closure.
+- A session never comes to speak for someone other than who signed in.
+
+**Whether an apartment is empty** ([src/privacy.stet](src/privacy.stet))
+
+Take two states with the same calls, and the same notices waiting for a panel. They may differ in
+any way in who is staying, which handsets are connected, and who has declined.
+
+- Each request from that panel gets the same reply or refusal in both, given the same random call
+  id, and they go on looking the same. That leaves out a call that has been picked up, and a pass
+  that's good in either. So a pass whose host has left is denied like any other bad one.
+- If the panel has one call, which hasn't been picked up, it's transferred or ended on the same tick
+  in both, with the same notice.
+- A check-in, a checkout, a change of dates, a closure, a decline and a revocation queue nothing for
+  any panel, and change no call in a way that it can see. Nor does a handset that signs in, reads
+  its notices, or disconnects outside a call.
+
+Each of those is about one step. Whole runs, with the desk answering and approving, are only tested.
+
+**Checked at run time, and not proved:**
+
+- On every search, that the route is unbroken, open, and ends at the destination. The proofs about
+  routes above rest on this check.
+- On every change, that a visit only loses its next pass, or has them all replaced by other codes.
 
 **Only tested:**
 
-- That a panel is sent the same lines for an empty apartment as for one where nobody picks up, and
-  is transferred on the same tick. The relay doesn't run in constant time, so someone who could
-  time a panel's own connection to within a millisecond might see it working to ring a handset.
-- That a good pass does open its door, and that a route with the fewest doors is found if any is.
-- Signing in, parsing, who may send which command, and that notices reach the right devices.
-- That a checkout or a used pass stays that way through crashes, power failures and races.
+- That the panels are sent the same lines for an empty apartment as for one where nobody picks up,
+  over whole runs with passes, closures and step-free calls. The relay doesn't run in constant time,
+  so someone who could time a panel's own connection to within a millisecond might see it working
+  to ring a handset.
+- That a rightful sign-in, check-in or approval is accepted, and that a route with the fewest doors
+  is found if any is.
+- Checking tokens, parsing, and that every notice that's due is sent, in order.
+- That a checkout, or a pass that was used, replaced or revoked, stays that way through a power
+  failure. Checkouts and used passes are also tested through crashes, and approvals against a
+  checkout that races them.
 - A tower of 2,000 handsets and 202 panels, on the built program (test/run.py).
+
+**Assumed:** that nobody can guess a random 128-bit code or token, and that none is drawn twice.
 
 ## The code
 
 talk.stet runs each connection, and makes each request one change to the store, by way of
 relay.stet. switchboard.stet handles calls, admission.stet doors, and desk.stet the desk's commands.
-timers.stet acts on time limits once a second.
+timers.stet acts on time limits once a second. state.stet has the rules that every change to the
+store is held to, and privacy.stet is only proofs.
