@@ -107,8 +107,8 @@ functions return, is only tested.
   route has no steps if either end asked for that.
 - The only reply that begins with `OPEN` is to a code that's the next of its visit, shown at that
   door's panel within three minutes, while its host is still staying and the whole way ahead is
-  open. Such a code does open its door. That takes it out of its visit, and leaves other visits
-  alone.
+  open. That takes the code out of its visit, and leaves other visits alone.
+- `admission.show_pass` accepts every such code. That a panel's `PASS` gets there is only tested.
 - No door opens if it's closed, leads into a closed area, or has steps on a step-free visit.
 - A detour replaces all of a visit's passes with newly drawn ones, from that panel to the same goal.
 - Only its own host can revoke a visit, and that removes all of its passes. The timer removes just
