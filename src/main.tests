@@ -389,6 +389,42 @@ test "an approval that races a checkout opens nothing" {
   })
 }
 
+test "a door isn't left to open after a checkout, when its panel has sent more requests" {
+  with_ann(() => {
+    to_ann = approved_visitor()["gate"]
+    var lines = "PASS {to_ann}"
+    for _ in 0..3 {
+      _ = send("desk", "APPROVE {call("gate", "desk")}")
+      lines.add("\nPASS {helpers.codes_in(receive("gate"))["gate"]}")
+    }
+
+    set_disk_fault(:slow(2s))
+    _ = send("gate", lines)
+    expect write_bytes("desk", "CHECKOUT 201\n", 10s).bytes() == "OK\n"
+
+    // The first is for Ann's visitor, whose pass was used before she left.
+    expect receive("gate").starts_with("OPEN gate")
+  })
+}
+
+test "a ring isn't left to arrive after a checkout, when the handset has sent more requests" {
+  with_ann(() => {
+    connect_desk("other-desk")
+    set_disk_fault(:slow(2s))
+
+    // Each of these closures makes the requests behind it wait for the disk.
+    _ = send("other-desk", "CLOSE stairs\nREOPEN stairs\n".repeat(5) + "PING")
+    _ = send("ann", "PING\n".repeat(20) + "PING")
+    expect write_bytes("gate", "CALL 201\n", 10s).bytes().starts_with("OK ")
+    wait(5s)
+    before = receive("ann")
+    expect write_bytes("desk", "CHECKOUT 201\n", 10s).bytes() == "OK\n"
+
+    expect not write_bytes("ann", "", 10s).bytes().contains("RING")
+    expect before.contains("RING")
+  })
+}
+
 test "a door stays shut if the use of its pass can't be saved" {
   with_ann(() => {
     line = "PASS {approved_visitor()["gate"]}"
