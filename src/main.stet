@@ -33,6 +33,9 @@ claim never uses Stays.move_end except [relay.run]
 claim never uses Sessions.open except [relay.join]
 claim never uses Sessions.take_notices except [relay.collect_news, Sessions.close]
 
+// No reply or notice is left waiting in the relay's own buffer.
+claim never uses listener.Connection.send except [talk.send_now]
+
 data Options is cli.Cli {
   listen: net.Address,  // where panels, handsets and desks connect
   building: cli.File,   // the building's plan, in JSON

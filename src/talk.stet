@@ -37,10 +37,10 @@ pub fn handle_connection(edit connection: listener.Connection, site: Site) {
   converse(edit connection, site) catch e {
     match e {
       listener.EndReason(reason) => fail reason
-      Goodbye(reason) => connection.send(farewell(reason))
+      Goodbye(reason) => send_now(edit connection, farewell(reason))
       error.Error(failure) => {
         Log.line("can't serve a session: {failure}")
-        connection.send(farewell(:unavailable))
+        send_now(edit connection, farewell(:unavailable))
       }
     }
   }
@@ -57,12 +57,12 @@ fn converse(edit connection: listener.Connection, site: Site) {
     rules.no_caller(),
     (state, tx) => relay.join(edit state, session, party, tx.now),
   )
-  connection.send("{welcome}\n")
+  send_now(edit connection, "{welcome}\n")
 
   connection.idle_timeout = forever  // A device mostly listens. TCP keepalive drops a dead one.
   loop {
     line = next_line(edit connection, session)
-    connection.send("{respond(site.building, session, line)}\n")
+    send_now(edit connection, "{respond(site.building, session, line)}\n")
   }
 }
 
@@ -83,7 +83,7 @@ fn send_news(edit connection: listener.Connection, session: SessionId) {
     rules.no_caller(),
     (state, tx) => relay.collect_news(edit state, session, tx.now),
   )
-  connection.send(notices.map(notice => "{notice.line()}\n").join(""))
+  send_now(edit connection, notices.map(notice => "{notice.line()}\n").join(""))
 }
 
 fn respond(building: Building, session: SessionId, line: [u8]) -> Text {
@@ -103,6 +103,15 @@ fn respond(building: Building, session: SessionId, line: [u8]) -> Text {
       }
     }
   }
+}
+
+// The listener would hold output back while it has more requests to read. An OPEN or a RING could
+// then go out long after a checkout had been confirmed.
+pub fn send_now(edit connection: listener.Connection, lines: Str) {
+  claim if succeeds { listener.Connection.send(_, lines.bytes) returned _ }
+  claim after listener.Connection.send(_, _) returned _ { listener.Connection.flush called }
+
+  connection.send(lines)
 }
 
 fn farewell(reason: Goodbye) -> Text { "BYE {reason.name}\n" }
