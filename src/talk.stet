@@ -112,6 +112,7 @@ pub fn send_now(edit connection: listener.Connection, lines: Str) {
   claim after listener.Connection.send(_, _) returned _ { listener.Connection.flush called }
 
   connection.send(lines)
+  connection.flush()
 }
 
 fn farewell(reason: Goodbye) -> Text { "BYE {reason.name}\n" }
