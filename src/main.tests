@@ -264,6 +264,23 @@ test "a checkout in mid-conversation looks to the visitor like a hang-up" {
   })
 }
 
+// Talks until the relay is stuck writing to the other end of the call, which reads none of it.
+fn talk_until_stuck(speaker: Str, id: Str) {
+  _ = send(speaker, "SAY {id} {"x".repeat(2_000)}\n".repeat(60) + "PING")
+}
+
+test "a panel that died in mid-conversation and reconnects has just its new call" {
+  with_ann(() => {
+    id = call("gate", "201")
+    _ = send("ann", "ANSWER {id}")
+    talk_until_stuck("ann", id)
+
+    expect send("new-gate", "PANEL {token_of("gate")}") == "OK gate"
+    wait(2s)
+    expect send("ann", "APPROVE {id}") == "ENDED {id}\nERR no_such_call"
+  })
+}
+
 test "on a full disk, a guest whose stay has run out isn't rung, and calls reach the desk" {
   with_ann(() => {
     set_disk_fault(:full)
