@@ -281,6 +281,36 @@ test "a panel that died in mid-conversation and reconnects has just its new call
   })
 }
 
+type Departure = panel_replaced | handset_replaced | checked_out | stay_ran_out | disconnected
+
+test "however one end of a call is cut off, the call ends, even if that end has stopped reading" {
+  with_server(() => {
+    connect_desk("desk")
+    connect_panel("gate")
+    token = connect_guest("ann", "201")
+    id = call("gate", "201")
+    _ = send("ann", "ANSWER {id}")
+    _ = receive("gate")
+
+    departure = each(Departure.all)
+    remaining = if departure is :panel_replaced { "ann" } else { "gate" }
+    if each(false, true) { talk_until_stuck(remaining, id) }
+    match departure {
+      :panel_replaced => _ = send("new-gate", "PANEL {token_of("gate")}")
+      :handset_replaced => for n in 0..8 { _ = send("handset-{n}", "GUEST {token}") }
+      :checked_out => _ = send("desk", "CHECKOUT 201")
+      :stay_ran_out => {
+        expect send("desk", "UNTIL 201 2027-03-01T09:00:10Z") == "OK"
+        wait(10s)
+      }
+      :disconnected => close("ann")
+    }
+
+    wait(2s)
+    expect send(remaining, "SAY {id} hello?") == "ENDED {id}\nERR no_such_call"
+  })
+}
+
 test "on a full disk, a guest whose stay has run out isn't rung, and calls reach the desk" {
   with_ann(() => {
     set_disk_fault(:full)
