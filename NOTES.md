@@ -30,7 +30,8 @@
   the first to answer gets the call, and one that declines does so for all.
 - One more than that, or a second connection from a panel, replaces the oldest.
 - A handset that signs in while its apartment is being called starts to ring.
-- A panel has one call at a time, and a call ends if either end disconnects.
+- A panel has one call at a time. A call ends if either end disconnects, is replaced or checks out.
+  If that device has stopped reading, this takes up to a second, and it's cut off with no `BYE`.
 - Dialing an apartment that isn't in the plan is refused, since the plan is no secret.
 - An approval that finds no route is refused, and the call goes on.
 - A visitor may be let out of a closed area, but never into one.

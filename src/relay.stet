@@ -212,10 +212,15 @@ fn run_for_host(
   "OK"
 }
 
+// Whether the session has been dismissed, or its guest has left.
+pub fn is_over(state: State, session: SessionId, now: Moment) -> Bool {
+  _ = state.identify(session, now) catch _ { return true }
+  false
+}
+
 // Whether the session has something to be told without having asked.
 pub fn has_news(state: State, session: SessionId, now: Moment) -> Bool {
-  _ = state.identify(session, now) catch _ { return true }
-  state.sessions.unread_count(session) > 0
+  is_over(state, session, now) or state.sessions.unread_count(session) > 0
 }
 
 // Every notice leaves through here, so one that was queued before a checkout is never sent after

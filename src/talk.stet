@@ -1,6 +1,7 @@
 // Handles one connection. A request gets its reply only once what it changed is on disk.
 import error
 import net
+import tasks
 import server/listener
 import server/rules
 import ./building { Building }
@@ -57,12 +58,12 @@ fn converse(edit connection: listener.Connection, site: Site) {
     rules.no_caller(),
     (state, tx) => relay.join(edit state, session, party, tx.now),
   )
-  send_now(edit connection, "{welcome}\n")
+  deliver(edit connection, session, "{welcome}\n")
 
   connection.idle_timeout = forever  // A device mostly listens. TCP keepalive drops a dead one.
   loop {
     line = next_line(edit connection, session)
-    send_now(edit connection, "{respond(site.building, session, line)}\n")
+    deliver(edit connection, session, "{respond(site.building, session, line)}\n")
   }
 }
 
@@ -83,7 +84,7 @@ fn send_news(edit connection: listener.Connection, session: SessionId) {
     rules.no_caller(),
     (state, tx) => relay.collect_news(edit state, session, tx.now),
   )
-  send_now(edit connection, notices.map(notice => "{notice.line()}\n").join(""))
+  deliver(edit connection, session, notices.map(notice => "{notice.line()}\n").join(""))
 }
 
 fn respond(building: Building, session: SessionId, line: [u8]) -> Text {
@@ -102,6 +103,19 @@ fn respond(building: Building, session: SessionId, line: [u8]) -> Text {
         "ERR unavailable"
       }
     }
+  }
+}
+
+// A client that has stopped reading holds a write up. If its session is over, the write is given
+// up, so that the connection ends and takes its call with it.
+fn deliver(edit connection: listener.Connection, session: SessionId, lines: Str) {
+  tasks.cancel_when(() => send_now(edit connection, lines), () => wait_until_over(session))
+}
+
+// This sleeps first, so a client that's still reading gets its last reply, and then its BYE.
+fn wait_until_over(session: SessionId) {
+  while tasks.sleep(1s) is :woke {
+    if relay.is_over(database.state(), session, Clock.now()) { return }
   }
 }
 
