@@ -332,6 +332,21 @@ test "the desk is told if a checkout can't be saved" {
   })
 }
 
+test "a visitor who leaves while the disk is failing doesn't leave their call behind" {
+  with_ann(() => {
+    id = call("gate", "201")
+    _ = send("ann", "ANSWER {id}")
+    set_disk_fault(:error)
+    expect send("desk", "CLOSE stairs") == "ERR unavailable"
+    close("gate")
+    wait(5s)
+
+    set_disk_fault(:ok)
+    wait(10s)
+    expect send("ann", "APPROVE {id}") == "ENDED {id}\nERR no_such_call"
+  })
+}
+
 // ## Doors
 
 // Has Ann approve a visitor at the gate, and returns the code for each door.
