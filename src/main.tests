@@ -347,6 +347,29 @@ test "a visitor who leaves while the disk is failing doesn't leave their call be
   })
 }
 
+test "whatever the disk does, devices that have gone leave no call, and take nobody's place" {
+  with_server(() => {
+    connect_desk("desk")
+    connect_panel("gate")
+    token = connect_guest("ann", "201")
+    others = List.filled_by(7, n => "handset-{n}")
+    for handset in others { expect send(handset, "GUEST {token}") == "OK 201" }
+    id = call("gate", "201")
+    _ = send(others[0], "ANSWER {id}")
+
+    set_disk_fault(each(:full, :error, :slow(2s)))
+    _ = send("desk", "CLOSE stairs")
+    _ = tasks.map(others, handset => close(handset))
+    wait(each(0s, 20s))
+    set_disk_fault(:ok)
+    wait(10s)
+
+    expect receive("gate") == "ANSWERED {id}\nENDED {id}"
+    for handset in others { expect send(handset, "GUEST {token}") == "OK 201" }
+    expect send("ann", "PING") == "RING {id} gate 201\nQUIET {id}\nOK"
+  })
+}
+
 // ## Doors
 
 // Has Ann approve a visitor at the gate, and returns the code for each door.
