@@ -164,5 +164,6 @@ Each of those is about one step. Whole runs, with the desk answering and approvi
 
 talk.stet runs each connection, and makes each request one change to the store, by way of
 relay.stet. switchboard.stet handles calls, admission.stet doors, and desk.stet the desk's commands.
-timers.stet acts on time limits once a second. state.stet has the rules that every change to the
-store is held to, and privacy.stet is only proofs.
+presence.stet ends a session when its connection closes, and timers.stet acts on time limits once a
+second. state.stet has the rules that every change to the store is held to, and privacy.stet is only
+proofs.

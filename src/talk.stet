@@ -5,6 +5,7 @@ import tasks
 import server/listener
 import server/rules
 import ./building { Building }
+import ./presence { Presence }
 import ./protocol
 import ./refusal { Goodbye, Refusal }
 import ./relay
@@ -25,15 +26,6 @@ pub const options: listener.Options = listener.Options {
 // What the operator has set up. It doesn't change while the relay runs.
 pub data Site { building: Building, tokens: DeviceTokens }
 
-// However a connection ends, even in a panic, its Presence is dropped, and that ends its session.
-unique type Presence { session: SessionId } cleanup leave(session)
-
-fn leave(session: SessionId) {
-  database.change(rules.no_caller(), (state, _) => relay.leave(edit state, session)) catch e {
-    Log.line("can't end a session: {e}")
-  }
-}
-
 pub fn handle_connection(edit connection: listener.Connection, site: Site) {
   converse(edit connection, site) catch e {
     match e {
@@ -53,7 +45,7 @@ fn converse(edit connection: listener.Connection, site: Site) {
   party = sign_in.authenticate(connection.socket, greeting, site.tokens)
 
   session = SessionId(Random.below(Int.max_value()))
-  _presence = Presence { session }
+  _presence = Presence(session)
   welcome = database.change(
     rules.no_caller(),
     (state, tx) => relay.join(edit state, session, party, tx.now),

@@ -1,7 +1,8 @@
-// Acts on time limits as they pass.
+// Acts on time limits as they pass, and finishes what a failing store has left undone.
 import tasks
 import server/rules
 import ./admission
+import ./presence
 import ./state { database, State }
 import ./switchboard
 
@@ -10,6 +11,7 @@ const interval = 1s
 // Calls get a change of their own. They aren't saved, so a full disk doesn't hold them up.
 pub fn run() {
   while tasks.sleep(interval) is :woke {
+    presence.end_leftover_sessions()
     sweep((state, now) => switchboard.time_out_calls(edit state, now))
     sweep((state, now) => state.stays.remove_ended(now))
     sweep((state, now) => admission.remove_expired(edit state, now))
