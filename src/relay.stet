@@ -79,6 +79,23 @@ pub fn run(
       and request == :approve(approval)
   }
 
+  // Only a device that a call is ringing can pick it up or decline it, and only its two ends can
+  // speak on it or hang it up.
+  claim if succeeds and request is :answer(id) | :decline(id) {
+    (old state).calls.row(id) is some(call)
+      and call.stage is :ringing
+      and match ((old state).sessions.party_of(session), call.callee) {
+        (some(:guest(guest)), :apartment(name)) => guest.apartment == name
+        (some(:desk), :desk) => true
+        else => false
+      }
+  }
+
+  claim if succeeds and request is :say(id, _) | :hang_up(id) {
+    (old state).calls.row(id) is some(call)
+      and (call.visitor == session or call.stage == :talking(session))
+  }
+
   claim if succeeds and request is :revoke(id) {
     (old state).visits.row(id) is some(visit)
       and (old state).sessions.party_of(session) == party_of(visit.host)
