@@ -11,7 +11,7 @@ TCP. It has no encryption of its own, so run it on a private network or behind a
     export PANEL_TOKENS=gate:example-gate-token,stairs:example-stairs-token
     tmp/main --listen 127.0.0.1:7400 --building example/building.json --data data
 
-Each variable lists `name:token` pairs. In a real building, make each token from 16 random bytes.
+Each variable lists `name:token` pairs. In a real building, write 16 random bytes in hex for each.
 Stays, closures and passes are saved in the data folder. A restart drops the calls in progress.
 
 To try it, open four connections, as with `nc 127.0.0.1 7400`. Use the values that you get in place
@@ -88,12 +88,14 @@ Notices can arrive at any time, including just before a reply.
 The proofs are about the functions that carry out requests and act on time limits, for calls that
 don't panic. They rely on the store's own guarantees. They stop short of the connection: that a line
 is parsed correctly, run for the right session at the right time, and answered with just what those
-functions return, is only tested.
+functions return, is only tested. Times go by the machine's clock, so setting it back can make a
+stay or a pass last longer.
 
 **Former guests**
 
 - Once a guest has checked out or their time is up, their handset can't sign in, can do nothing and
-  is handed no notice. Their visitors' passes are denied.
+  is handed no notice. Their visitors' passes are denied. A line that was already on its way to a
+  device isn't called back.
 - No change to the store brings back a guest who has checked out, or extends a stay that has run
   out. That covers changes that are written later. It assumes that the relay made the saved data.
   A stay that has run out is safe from a clock that's set back once the timer has removed it.
@@ -101,7 +103,7 @@ functions return, is only tested.
 **Passes**
 
 - A call can be approved only from the apartment or desk that it's ringing, or by the device that
-  answered. It never goes to an apartment other than the one that was dialed.
+  answered.
 - An approval saves one newly drawn pass for each door of an open route from the calling panel to
   that host's own area, and no others. Those are the passes that are queued for that panel. The
   route has no steps if either end asked for that.
@@ -120,6 +122,9 @@ functions return, is only tested.
 
 - A command is refused unless it's from a kind of device that the table above gives it to. No
   request but the desk's changes a stay or a closure, and none but `REOPEN` lifts a closure.
+- A call is only ever for the apartment that was dialed, or for the desk. Only whoever it's for can
+  pick it up or decline it, and only its two ends can speak on it or hang it up. That nobody else's
+  handset rings, or hears what's said, is only tested.
 - A session never comes to speak for someone other than who signed in.
 
 **Whether an apartment is empty** ([src/privacy.stet](src/privacy.stet))
@@ -134,7 +139,8 @@ any way in who is staying, which handsets are connected, and who has declined.
   in both, with the same notice.
 - A check-in, a checkout, a change of dates, a closure, a decline and a revocation queue nothing for
   any panel, and change no call in a way that it can see. Nor does a handset that signs in, reads
-  its notices, or disconnects outside a call.
+  its notices, or disconnects outside a call. But a call that a handset has picked up ends when a
+  checkout or a newer handset disconnects it, and the visitor sees that as a hang-up.
 
 Each of those is about one step. Whole runs, with the desk answering and approving, are only tested.
 
@@ -147,12 +153,14 @@ Each of those is about one step. Whole runs, with the desk answering and approvi
 **Only tested:**
 
 - That the panels are sent the same lines for an empty apartment as for one where nobody picks up,
-  over whole runs with passes, closures and step-free calls. The relay doesn't run in constant time,
-  so someone who could time a panel's own connection to within a millisecond might see it working
-  to ring a handset.
+  over whole runs with passes, closures and step-free calls. They aren't sent at quite the same
+  speed. Someone with a panel's token can tell that handsets are ringing, by timing many calls.
 - That a rightful sign-in, check-in or approval is accepted, and that a route with the fewest doors
   is found if any is.
-- Checking tokens, parsing, and that every notice that's due is sent, in order.
+- Reading the plan, making and checking tokens and codes, parsing, and that every notice that's due
+  is sent, in order.
+- That a call ends when one of its ends is cut off, even if that device has stopped reading. If the
+  disk is failing, it ends once the disk works again.
 - That a checkout, or a pass that was used, replaced or revoked, stays that way through a power
   failure. Checkouts and used passes are also tested through crashes, and approvals against a
   checkout that races them.
