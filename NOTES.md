@@ -7,6 +7,18 @@
   So a declined call seems to ring on, and goes to the desk when an unanswered one would.
 - **May a denied pass hint that its host has left?** A former guest's passes have to stop working,
   and their visitor will notice. So they get the same `ERR denied` as for a pass that was revoked.
+- **Should a panel be limited in how fast it redials?** It isn't. So someone with a panel's token
+  can tell by timing that a guest has handsets connected: 1,000 calls took 0.2 s to an empty
+  apartment, 0.25 s to one handset and 0.8 s to eight. Each of those calls rings the guest.
+- **Should calls go on while the disk is failing?** They share a store with the stays. After a write
+  fails, every request and sign-in is refused until the store has recovered, and a device that's
+  due a notice then is disconnected.
+- **Should routes avoid a door whose panel is offline, or has no token?** They don't, so a visitor
+  can be sent to a door that won't open. The desk can `CLOSE` it.
+- **Should closures and visits follow a new plan?** They go by the old names. So a closed corridor
+  that's renamed is open again, and a visit under way still leads to where its apartment used to be.
+- **Should `CHECKOUT` and `UNTIL` name the stay?** They name the apartment. So one that's repeated
+  after the next guest has checked in acts on that guest.
 - **Do guests open doors for themselves through the relay?** The spec only describes visitors.
   So a guest opens doors only by approving a call, which may be their own.
 - **What does a call carry?** The spec names no audio format. The relay passes lines of text on
@@ -41,6 +53,6 @@
   their next door, their pass is denied and they have to call again.
 - A door stays shut if the use of its pass can't be saved. If a panel misses its `OPEN`, the pass is
   spent all the same, and the visitor has to call again.
-- Speech can't hold control characters, and is refused while its hearer has 256 unread notices. A
-  device with over 4,096 is disconnected.
+- Speech can't hold control characters or marks that change the text's direction, and is refused
+  while its hearer has 256 unread notices. A device with over 4,096 is disconnected.
 - A new connection is closed after 10 s of silence. One that has signed in may stay silent.
