@@ -48,6 +48,12 @@ without passing a door, and each apartment is in one. A *door* leads one way, fr
 another. It's worked by a *panel* of the same name, unless it names another: an elevator is a door
 to each floor, all on one panel. Names are 1 to 32 lower-case letters, digits or hyphens.
 
+Two jobs are left to the operator:
+
+- **`CLOSE` a door whose panel is dead,** or has no token. Until then, visitors are still sent to it.
+- **`CLOSE` a place again after renaming it** in the plan. A closure goes by the old name, so the
+  place is open until you do.
+
 ## The protocol
 
 Each message is a line of UTF-8, with one space between words. A request has at most 2,048 bytes.
