@@ -64,6 +64,13 @@ pub fn Bench.ask(edit self, device: Str, line: Str) -> ignorable Text {
   reply.trim_prefix("OK").trim()
 }
 
+pub data Invited { id: Text, code: Text }
+
+pub fn Bench.invite(edit self, device: Str, terms: Str) -> ignorable Invited {
+  [id, code] = @ask(device, "INVITE {terms}").words().list()[..] else panic("no id and code")
+  Invited { id, code }
+}
+
 pub fn Bench.hears(edit self, device: Str) -> Text {
   notices = relay.collect_news(edit @state, @devices[device], @now) catch e {
     return "BYE {e.name}"

@@ -5,6 +5,9 @@ import ./state { State }
 
 pub const example_json: Str = embed "../example/building.json"
 
+// An invitation's window that's open throughout a test.
+pub const wide = "2020-01-01T00:00:00Z 2098-01-01T00:00:00Z"
+
 pub fn example_plan() -> Plan { json.decode_strict<Plan>(example_json) }
 
 pub fn example_building() -> Building { Building(example_plan()) }

@@ -2,6 +2,7 @@
 import time
 import ./building { desk_name }
 import ./calls { CallId, Callee, Dial, Progress }
+import ./invitations { InvitationId, Terms, Uses }
 import ./names { Name }
 import ./refusal { Goodbye, Refusal }
 import ./visits { Pass }
@@ -21,6 +22,8 @@ pub type Request =
   | approve(Approval)
   | revoke(CallId)
   | show_pass(code: Text)
+  | invite(Terms)
+  | list_invitations
   | manage(Management)
 
 // What only the front desk may ask for.
@@ -39,7 +42,7 @@ pub fn Request.takes_access_away(self) -> Bool {
 
 const verbs: [Str] = [
   "PING", "CALL", "ANSWER", "DECLINE", "SAY", "HANGUP", "APPROVE", "REVOKE", "PASS", "CHECKIN",
-  "CHECKOUT", "UNTIL", "STAYS", "CLOSE", "REOPEN", "CLOSURES",
+  "CHECKOUT", "UNTIL", "STAYS", "CLOSE", "REOPEN", "CLOSURES", "INVITE", "INVITES",
 ]
 
 pub fn parse(line: [u8]) -> Request {
@@ -57,6 +60,10 @@ pub fn parse(line: [u8]) -> Request {
     ["APPROVE", id, "step-free"] => :approve(Approval { id, step_free: true })
     ["REVOKE", id] => :revoke(id)
     ["PASS", code] => :show_pass(code)
+    ["INVITE", from, until, uses] => :invite(parse_terms(from, until, uses, step_free: false))
+    ["INVITE", from, until, uses, "step-free"] =>
+      :invite(parse_terms(from, until, uses, step_free: true))
+    ["INVITES"] => :list_invitations
     ["CHECKIN", apartment, until] => :manage(:check_in(parse_name(apartment), parse_time(until)))
     ["CHECKOUT", apartment] => :manage(:check_out(parse_name(apartment)))
     ["UNTIL", apartment, until] => :manage(:move_end(parse_name(apartment), parse_time(until)))
@@ -72,6 +79,23 @@ pub fn parse(line: [u8]) -> Request {
 fn parse_name(word: Str) -> Name { Name.of(word) else fail Refusal.bad_arguments }
 
 fn parse_time(word: Str) -> Moment { time.parse(word) else fail Refusal.bad_arguments }
+
+fn parse_terms(from: Str, until: Str, uses: Str, step_free: Bool) -> Terms {
+  terms = Terms {
+    from: parse_time(from),
+    until: parse_time(until),
+    uses: parse_uses(uses),
+    step_free,
+  }
+
+  if terms.from >= terms.until { fail Refusal.bad_arguments }
+  terms
+}
+
+fn parse_uses(word: Str) -> Uses {
+  number = word.to_u64() else fail Refusal.bad_arguments
+  Uses.of(number) else fail Refusal.bad_arguments
+}
 
 fn parse_speech(text: Str) -> Speech { Speech.of(text) else fail Refusal.bad_arguments }
 
@@ -106,6 +130,10 @@ fn describe_dial(dial: Dial) -> Text {
   }
 
   if dial.step_free { "{callee} step-free" } else { callee }
+}
+
+pub fn describe_invitation(id: InvitationId, terms: Terms) -> Text {
+  "{id}={terms.from},{terms.until},{terms.uses}{if terms.step_free { ",step-free" } else { "" }}"
 }
 
 pub fn listing(heading: Str, words: [Text]) -> Text {

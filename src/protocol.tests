@@ -1,3 +1,5 @@
+import ./helpers { wide }
+
 test "a request with a malformed argument is refused, and not guessed at" {
   line = each(
     "CALL 201 stepfree",
@@ -11,6 +13,17 @@ test "a request with a malformed argument is refused, and not guessed at" {
     "CHECKIN 201 tomorrow",
     "UNTIL 201 2027-03-02T11:00:00",
     "CLOSE lobby=now",
+    "INVITE",
+    "INVITE {wide}",
+    "INVITE {wide} 0",
+    "INVITE {wide} 101",
+    "INVITE {wide} +1",
+    "INVITE {wide} 18446744073709551617",
+    "INVITE {wide} 1 stepfree",
+    "INVITE 2020-01-01T00:00:00Z 2020-01-01T00:00:00Z 1",
+    "INVITE 2020-01-01T00:00:00Z 2020-01-01T00:30:00+01:00 1",
+    "INVITE now 2098-01-01T00:00:00Z 1",
+    "INVITES 101",
   )
   expect parse(line) fails Refusal.bad_arguments
 }

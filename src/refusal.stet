@@ -13,7 +13,8 @@ pub type Refusal =
   | denied             // The pass doesn't open a door at this panel now.
   | occupied           // The apartment already has a guest.
   | vacant             // The apartment has no guest.
-  | past               // The stay would already be over.
+  | past               // The stay or the invitation would already be over.
+  | too_many           // The stay has as many live invitations as it may.
 
 // Why the relay closes a connection. The client gets "BYE" and the case's name.
 pub type Goodbye =

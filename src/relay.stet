@@ -148,8 +148,7 @@ pub fn run(
     (_, :hang_up(id)) => switchboard.hang_up(edit state, session, id)
     (:desk, :manage(management)) => return desk.run(edit state, building, management, now)
     (:desk, _) => return run_for_host(edit state, building, session, :desk, request, now)
-    (:guest(guest), _) =>
-      return run_for_host(edit state, building, session, :guest(guest), request, now)
+    (:guest(guest), _) => return run_for_guest(edit state, building, session, guest, request, now)
     (:panel(panel), _) => return run_for_panel(edit state, building, session, panel, request, now)
   }
 
@@ -162,6 +161,7 @@ spec fn may_send(party: Party, request: Request) -> Bool {
     :ping | :say(_, _) | :hang_up(_) => true
     :call(_) | :show_pass(_) => party is :panel(_)
     :answer(_) | :decline(_) | :approve(_) | :revoke(_) => party is :guest(_) | :desk
+    :invite(_) | :list_invitations => party is :guest(_)
     :manage(_) => party is :desk
   }
 }
@@ -202,6 +202,29 @@ fn run_for_panel(
       :detour(passes) => protocol.pass_listing("DETOUR", passes)
     }
     else => fail Refusal.not_allowed
+  }
+}
+
+fn run_for_guest(
+  edit state: State,
+  building: Building,
+  session: SessionId,
+  guest: Guest,
+  request: Request,
+  now: Moment,
+) -> Text {
+  claim if succeeds { not result.starts_with("OPEN") }
+
+  match request {
+    :invite(terms) => {
+      code = secrets.generate()
+      "OK {state.invitations.add(guest, terms, secrets.hash(code), now)} {code}"
+    }
+    :list_invitations => {
+      live = state.invitations.list(guest, now)
+      protocol.listing("OK", live.map(((id, kept)) => protocol.describe_invitation(id, kept.terms)))
+    }
+    else => run_for_host(edit state, building, session, :guest(guest), request, now)
   }
 }
 

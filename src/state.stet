@@ -2,6 +2,7 @@
 import server/saved_state
 import server/store
 import ./calls { Call, CallId }
+import ./invitations { Invitations }
 import ./names { Name }
 import ./refusal { Goodbye }
 import ./secrets { Hash }
@@ -35,6 +36,7 @@ pub data State {
   stays: Stays = Stays(),
   closures: store.Table<Name, Moment> = store.Table(),  // When each door or area was closed.
   visits: store.Table<CallId, Visit, store.InMemory, VisitIndexes> = store.Table(),
+  invitations: Invitations = Invitations(),
   sessions: Sessions = Sessions(),
   calls: store.Table<CallId, Call, store.Unsaved, CallIndexes> = store.Table(),
 }
@@ -135,6 +137,7 @@ pub spec fn State.saves_same_as(self, other: State) -> Bool {
   identical(@stays, other.stays)
     and identical(@closures, other.closures)
     and identical(@visits, other.visits)
+    and identical(@invitations, other.invitations)
 }
 
 pub spec fn State.is_former_guest(self, session: SessionId, now: Moment) -> Bool {

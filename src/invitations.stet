@@ -1,0 +1,68 @@
+// The invitations that guests have given out. One is kept until it's withdrawn, used up or over.
+import codec
+import server/store
+import ./names { Name }
+import ./refusal { Refusal }
+import ./secrets { Hash }
+import ./stays { Guest }
+
+const max_live_per_stay = 20
+
+pub type InvitationId = Text
+
+pub type Uses = Int where 1 <= it <= 100
+
+// What a guest allows. The window includes `from`, and excludes `until`.
+pub data Terms { from: Moment, until: Moment, uses: Uses, step_free: Bool }
+
+pub data Invitation {
+  guest: Guest,
+  position: Int,  // This orders a stay's invitations, since times can tie or go back.
+  code_hash: Hash,
+  terms: Terms,  // `uses` is how many are left.
+}
+
+data InvitationIndexes { code_hash: store.Index<Hash>, stay: store.Index<(Name, Int)> }
+
+InvitationIndexes is store.Indexes<InvitationId, Invitation> {
+  fn add_keys(edit self, _id: InvitationId, invitation: Invitation) {
+    @code_hash.add_unique(invitation.code_hash)
+    @stay.add(stay_key(invitation.guest))
+  }
+}
+
+fn stay_key(guest: Guest) -> (Name, Int) { (guest.apartment, guest.stay_number) }
+
+pub type Invitations {
+  by_id: store.Table<InvitationId, Invitation, store.InMemory, InvitationIndexes> = store.Table(),
+}
+
+pub Invitations is store.Tables
+
+pub fn Invitations.new() -> Invitations { Invitations {} }
+
+// An invitation is over at `until`, whether or not its row has been removed yet.
+fn Invitation.is_live(self, now: Moment) -> Bool { now < @terms.until }
+
+// Returns a stay's live invitations, oldest first.
+pub fn Invitations.list(self, guest: Guest, now: Moment) -> List<(InvitationId, Invitation)> {
+  rows = @by_id.all_with_key(it => it.stay, stay_key(guest)).to_list()
+  rows.filter(row => row.1.is_live(now)).sorted_by(row => row.1.position)
+}
+
+pub fn Invitations.add(
+  edit self,
+  guest: Guest,
+  terms: Terms,
+  code_hash: Hash,
+  now: Moment,
+) -> InvitationId {
+  if terms.until <= now { fail Refusal.past }
+  live = @list(guest, now)
+  if live.size >= max_live_per_stay { fail Refusal.too_many }
+
+  id = codec.hex(Random.bytes(8))
+  position = if live.last() is some((_, newest)) { newest.position + 1 } else { 0 }
+  @by_id.insert(id, Invitation { guest, position, code_hash, terms })
+  id
+}
