@@ -1,6 +1,7 @@
 // Decides which doors open, and for whom.
 import ./building { Building, Door }
-import ./calls { Call, CallId }
+import ./calls { CallId }
+import ./invitations { InvitationId }
 import ./names { Name }
 import ./refusal { Refusal }
 import ./routes { Goal }
@@ -8,22 +9,23 @@ import ./secrets { Hash }
 import ./state { State }
 import ./visits { Host, Pass, Visit }
 
-// Begins the visit that a call has led to, and returns its passes. They lead from the call's panel
-// to whoever approved it.
+// Begins a visit that its host has approved or invited, and returns its passes.
 pub fn admit(
   edit state: State,
   building: Building,
   id: CallId,
-  call: Call,
+  panel: Name,
   host: Host,
+  step_free: Bool,
+  invitation: InvitationId?,
   now: Moment,
 ) -> List<Pass> {
-  // The passes lead from the panel that called to the host, and the visit has just those.
+  // The passes lead from the visitor's panel to the host, and the visit has just those.
   claim if succeeds {
-    building.area_of_panel(call.panel) is some(start)
-      and goal_of(building, host, call.dial.step_free) is some(goal)
+    building.area_of_panel(panel) is some(start)
+      and goal_of(building, host, step_free) is some(goal)
       and is_way(doors_of(result), building, state.closed(), start, goal)
-      and is_saved(state.visits.row(id), host, goal, result, now)
+      and is_saved(state.visits.row(id), host, goal, invitation, result, now)
   }
 
   claim if succeeds {
@@ -32,16 +34,41 @@ pub fn admit(
 
   claim state.visits.differs_only_at(old state.visits, id)
 
-  if state.visits.has(id) { panic("a call's id is random, so no other visit has it") }
+  if state.visits.has(id) { panic("an id is random, so no other visit has it") }
 
+  // An invitation can outlast the plan that had its apartment.
   area = match host {
-    :guest(guest) => building.area_of_apartment(guest.apartment) else panic("it was dialed")
+    :guest(guest) => building.area_of_apartment(guest.apartment) else fail Refusal.no_route
     :desk => building.front_desk
   }
 
-  goal = Goal { area, step_free: call.dial.step_free }
-  start = building.area_of_panel(call.panel) else panic("a panel that signs in is in the plan")
-  send_on_way(edit state, building, id, host, start, goal, now)
+  goal = Goal { area, step_free }
+  start = building.area_of_panel(panel) else panic("a panel that signs in is in the plan")
+  send_on_way(edit state, building, id, host, start, goal, invitation, now)
+}
+
+pub data Arrival { visit: CallId, passes: List<Pass> }
+
+// Spends one use of an invitation that's shown at a panel, begins its visit, and tells its guest.
+pub fn enter(
+  edit state: State,
+  building: Building,
+  panel: Name,
+  code_hash: Hash,
+  step_free: Bool,
+  now: Moment,
+) -> Arrival {
+  // This comes before the route, so that what's closed can't tell one bad code from another.
+  (id, invitation) = state.invitations.with_code(code_hash) else fail Refusal.denied
+  if not invitation.admits(state.stays, now) { fail Refusal.denied }
+
+  visit = secrets.new_id()
+  host = Host.guest(invitation.guest)
+  avoids_steps = step_free or invitation.terms.step_free
+  passes = admit(edit state, building, visit, panel, host, avoids_steps, id, now)
+  state.invitations.spend_use(id)
+  state.sessions.tell_line(host.line(), :arrived(id, visit, panel))
+  Arrival { visit, passes }
 }
 
 // A visitor goes to their host's own area.
@@ -70,9 +97,17 @@ pub spec fn is_way(
 pub spec fn doors_of(passes: [Pass]) -> [Name] { passes.map(pass => pass.door) }
 
 // A visit with no doors to pass has no row.
-pub spec fn is_saved(row: Visit?, host: Host, goal: Goal, passes: [Pass], now: Moment) -> Bool {
+pub spec fn is_saved(
+  row: Visit?,
+  host: Host,
+  goal: Goal,
+  invitation: InvitationId?,
+  passes: [Pass],
+  now: Moment,
+) -> Bool {
   visit = row else return passes.is_empty()
-  (visit.host, visit.goal, visit.since) == (host, goal, now) and visit.has_just(passes)
+  (visit.host, visit.goal, visit.invitation, visit.since) == (host, goal, invitation, now)
+    and visit.has_just(passes)
 }
 
 // Issues the passes for a route from the area `start`, in place of any that the visit had.
@@ -83,20 +118,24 @@ fn send_on_way(
   host: Host,
   start: Name,
   goal: Goal,
+  invitation: InvitationId?,
   now: Moment,
 ) -> List<Pass> {
   claim if succeeds {
     is_way(doors_of(result), building, state.closed(), start, goal)
   }
 
-  claim if succeeds { is_saved(state.visits.row(id), host, goal, result, now) }
+  claim if succeeds {
+    is_saved(state.visits.row(id), host, goal, invitation, result, now)
+  }
+
   claim if succeeds {
     every pass in result { secrets.generate returned pass.code }
   }
 
   route = routes.find(building, state.closed(), start, goal) else fail Refusal.no_route
   passes = visits.issue_passes(route)
-  save(edit state, id, Visit(host, goal, passes, now))
+  save(edit state, id, Visit(host, goal, invitation, passes, now))
   passes
 }
 
@@ -146,7 +185,17 @@ pub fn show_pass(
   if door.panel_name() != panel { fail Refusal.denied }
 
   if not can_go_on(visit, building, state.closed(), door.from) {
-    return :detour(send_on_way(edit state, building, id, visit.host, door.from, visit.goal, now))
+    passes = send_on_way(
+      edit state,
+      building,
+      id,
+      visit.host,
+      door.from,
+      visit.goal,
+      visit.invitation,
+      now,
+    )
+    return :detour(passes)
   }
 
   visit.use_up(code_hash, now)
@@ -198,7 +247,14 @@ pub spec fn took_pass(
       and match admission {
         :open(door) => has_moved_on(visit, after.visits.row(id), door, now)
           and is_way(visit.doors(), building, before.closed(), here, visit.goal)
-        :detour(passes) => is_saved(after.visits.row(id), visit.host, visit.goal, passes, now)
+        :detour(passes) => is_saved(
+          after.visits.row(id),
+          visit.host,
+          visit.goal,
+          visit.invitation,
+          passes,
+          now,
+        )
           and is_way(doors_of(passes), building, before.closed(), here, visit.goal)
           and not is_way(visit.doors(), building, before.closed(), here, visit.goal)
       }
@@ -221,17 +277,19 @@ spec fn is_next_pass(
 }
 
 // The door that opens is the next one, and suits the visitor. Then just that door's code is gone,
-// and the visit keeps its host and goal.
+// and the visit keeps its host, goal and invitation.
 spec fn has_moved_on(before: Visit, after: Visit?, door: Door, now: Moment) -> Bool {
   used = before.stubs.first() else return false
   if door.name != used.door or (before.goal.step_free and not door.step_free) { return false }
 
   unused = before.stubs.filter(stub => stub.code_hash != used.code_hash)
   left = after else return unused.is_empty()
-  (left.host, left.goal, left.since) == (before.host, before.goal, now) and left.stubs == unused
+  (left.host, left.goal, left.invitation) == (before.host, before.goal, before.invitation)
+    and left.since == now
+    and left.stubs == unused
 }
 
-// Cancels the passes that are left of a visit that this host approved.
+// Cancels the passes that are left of a visit that this host approved or invited.
 pub fn revoke(edit state: State, host: Host, id: CallId) {
   claim succeeds == ((old state).visits.row(id)?.host == host)
   claim if succeeds { state.visits.row(id) is none } else { identical(state, old state) }

@@ -1,10 +1,9 @@
 // The invitations that guests have given out. One is kept until it's withdrawn, used up or over.
-import codec
 import server/store
 import ./names { Name }
 import ./refusal { Refusal }
 import ./secrets { Hash }
-import ./stays { Guest }
+import ./stays { Guest, Stays }
 
 const max_live_per_stay = 20
 
@@ -44,6 +43,21 @@ pub fn Invitations.new() -> Invitations { Invitations {} }
 // An invitation is over at `until`, whether or not its row has been removed yet.
 fn Invitation.is_live(self, now: Moment) -> Bool { now < @terms.until }
 
+pub fn Invitation.admits(self, stays: Stays, now: Moment) -> Bool {
+  @terms.from <= now and @is_live(now) and stays.is_staying(@guest, now)
+}
+
+// Returns what's left of it after one use.
+pub fn Invitation.after_use(self) -> Invitation? {
+  Invitation { ..self, terms: Terms { ..@terms, uses: try Uses.of(@terms.uses - 1) } }
+}
+
+pub fn Invitations.get(self, id: InvitationId) -> Invitation? { @by_id.get(id) }
+
+pub fn Invitations.with_code(self, code_hash: Hash) -> (InvitationId, Invitation)? {
+  @by_id.find(it => it.code_hash, code_hash)
+}
+
 // Returns a stay's live invitations, oldest first.
 pub fn Invitations.list(self, guest: Guest, now: Moment) -> List<(InvitationId, Invitation)> {
   rows = @by_id.all_with_key(it => it.stay, stay_key(guest)).to_list()
@@ -61,8 +75,13 @@ pub fn Invitations.add(
   live = @list(guest, now)
   if live.size >= max_live_per_stay { fail Refusal.too_many }
 
-  id = codec.hex(Random.bytes(8))
+  id = secrets.new_id()
   position = if live.last() is some((_, newest)) { newest.position + 1 } else { 0 }
   @by_id.insert(id, Invitation { guest, position, code_hash, terms })
   id
+}
+
+pub fn Invitations.spend_use(edit self, id: InvitationId) {
+  invitation = @by_id.get(id) else panic("it has just been looked up")
+  if invitation.after_use() is some(left) { @by_id.put(id, left) } else { @by_id.remove(id) }
 }

@@ -1,4 +1,5 @@
 import ./bench { Bench }
+import ./building { Building }
 import ./helpers { codes_in, wide }
 
 const wide_as_listed = "2020-01-01T00:00:00.000Z,2098-01-01T00:00:00.000Z"
@@ -53,6 +54,10 @@ test "a stay has at most 20 live invitations, counting those that are yet to ope
   bench.invite("bo", "{wide} 1")
 
   bench.wait(2m)
+  newest = bench.invite("ann", "{wide} 1")
+  expect bench.send("ann", "INVITE {wide} 1") == "ERR too_many"
+
+  bench.enter(newest.code)
   bench.invite("ann", "{wide} 1")
   expect bench.send("ann", "INVITE {wide} 1") == "ERR too_many"
 
@@ -65,4 +70,134 @@ test "a stay has at most 20 live invitations, counting those that are yet to ope
 test "only guests make and list invitations" {
   var bench = two_guests()
   expect bench.send(each("desk", "gate"), each("INVITE {wide} 1", "INVITES")) == "ERR not_allowed"
+}
+
+// ## Arriving
+
+data Visitor { id: Text, codes: Map<Text, Text> }
+
+// Shows an invitation that has to be good.
+fn Bench.enter(edit self, code: Str, at: Str = "gate") -> ignorable Visitor {
+  reply = @ask(at, "ENTER {code}")
+  Visitor { id: reply.cut(' ').0, codes: codes_in(reply) }
+}
+
+// Shows the pass for a door, at that door's own panel.
+fn Bench.show(edit self, visitor: Visitor, door: Str) -> Text {
+  @send(@building.doors[door].panel_name(), "PASS {visitor.codes[door]}")
+}
+
+test "each use of an invitation begins a visit, and only its own handsets are told" {
+  var bench = two_guests()
+  invited = bench.invite("ann", "{wide} 2")
+  first = bench.enter(invited.code)
+  expect first.codes.keys() == ["gate", "stairs"]
+  for device in bench.devices.keys() {
+    expect bench.hears(device)
+      == if device is "ann" | "tablet" { "ARRIVED {invited.id} {first.id} gate" } else { "" }
+  }
+
+  expect bench.send("ann", "INVITES") == "OK {invited.id}={wide_as_listed},1"
+  expect bench.send("gate", "PASS {invited.code}") == "ERR denied"
+  expect bench.send("gate", "ENTER {first.codes["gate"]}") == "ERR denied"
+
+  second = bench.enter("{invited.code} step-free")
+  expect second.codes.keys() == ["gate", "entrance", "elevator-1"]
+  expect bench.send("gate", "ENTER {invited.code}") == "ERR denied"
+  expect bench.send("ann", "INVITES") == "OK"
+
+  expect bench.show(first, "stairs") == "ERR denied"
+  for visitor in [first, second] {
+    for door in visitor.codes.keys() {
+      expect bench.show(visitor, door) == "OPEN {door}"
+        and bench.show(visitor, door) == "ERR denied"
+    }
+  }
+}
+
+test "a good code with no route spends nothing, and tells nobody" {
+  var bench = two_guests()
+  invited = bench.invite("bo", "{wide} 1 step-free")
+  bench.ask("desk", "CLOSE east-terrace")
+  expect bench.send("gate", "ENTER {invited.code}") == "ERR no_route" and bench.hears("bo") == ""
+  expect bench.send("bo", "INVITES") == "OK {invited.id}={wide_as_listed},1,step-free"
+
+  bench.ask("desk", "REOPEN east-terrace")
+  expect bench.enter(invited.code).codes.keys()
+    == ["gate", "entrance", "elevator-2", "east-door", "east-terrace"]
+}
+
+test "an invitation admits from the start of its window until just before the end" {
+  var bench = two_guests()
+  invited = bench.invite("ann", "{bench.now + 2s} {bench.now + 4s} 5")
+  bench.wait(2s - 1us)
+  expect bench.send("gate", "ENTER {invited.code}") == "ERR denied"
+  bench.wait(1us)
+  bench.enter(invited.code)
+  bench.wait(2s - 1us)
+  last = bench.enter(invited.code)
+  bench.wait(1us)
+  expect bench.send("gate", "ENTER {invited.code}") == "ERR denied"
+  for door in ["gate", "stairs"] { expect bench.show(last, door) == "OPEN {door}" }
+}
+
+test "an invitation works for as long as its stay does, wherever the end is moved" {
+  var bench = two_guests()
+  bench.ask("desk", "UNTIL 101 {bench.now + 3s}")
+  invited = bench.invite("ann", "{wide} 5")
+  bench.ask("desk", "UNTIL 101 2099-01-01T11:00:00Z")
+  bench.wait(4s)
+  visitor = bench.enter(invited.code)
+
+  bench.ask("desk", "UNTIL 101 {bench.now + 1s}")
+  bench.wait(each(1s, 2s))
+  expect bench.send("gate", "ENTER {invited.code}") == "ERR denied"
+  expect bench.show(visitor, "gate") == "ERR denied"
+}
+
+test "a panel can show an invitation during a call, which goes on" {
+  var bench = two_guests()
+  invited = bench.invite("ann", "{wide} 1")
+  call = bench.ask("gate", "CALL 203")
+  bench.ask("bo", "ANSWER {call}")
+  expect bench.enter(invited.code).codes.keys() == ["gate", "stairs"]
+  expect bench.hears("gate") == "ANSWERED {call}"
+  expect bench.ask("bo", "APPROVE {call}").ends_with("terrace")
+}
+
+test "a visitor who is already outside the apartment gets no passes, and spends a use" {
+  var bench = two_guests()
+  bench.check_in("cy", "201")
+  invited = bench.invite("cy", "{wide} 1")
+  visit = bench.ask("east-terrace", "ENTER {invited.code}")
+  expect visit.size == 16 and bench.hears("cy") == "ARRIVED {invited.id} {visit} east-terrace"
+  expect bench.send("cy", "INVITES") == "OK"
+}
+
+test "revoking one visit gives no use back, and leaves the invitation's others" {
+  var bench = two_guests()
+  invited = bench.invite("ann", "{wide} 2")
+  (first, second) = (bench.enter(invited.code), bench.enter(invited.code))
+  expect bench.send(each("bo", "desk"), "REVOKE {first.id}") == "ERR no_such_visit"
+  bench.ask("tablet", "REVOKE {first.id}")
+  expect bench.show(first, "gate") == "ERR denied" and bench.show(second, "gate") == "OPEN gate"
+  expect bench.send("gate", "ENTER {invited.code}") == "ERR denied"
+}
+
+test "an invitation follows a new plan, even one that has no such apartment" {
+  var bench = two_guests(), plan = helpers.example_plan()
+  invited = bench.invite("ann", "{wide} 2")
+  plan.apartments["101"] = "lobby"
+  bench.building = Building(plan)
+  expect bench.enter(invited.code).codes.keys() == ["gate", "entrance"]
+
+  _ = plan.apartments.swap_remove("101")
+  bench.building = Building(plan)
+  expect bench.send("gate", "ENTER {invited.code}") == "ERR no_route"
+}
+
+test "only a panel can show an invitation" {
+  var bench = two_guests()
+  invited = bench.invite("ann", "{wide} 1")
+  expect bench.send(each("ann", "desk"), "ENTER {invited.code}") == "ERR not_allowed"
 }

@@ -24,6 +24,7 @@ pub type Request =
   | show_pass(code: Text)
   | invite(Terms)
   | list_invitations
+  | enter(code: Text, step_free: Bool)
   | manage(Management)
 
 // What only the front desk may ask for.
@@ -42,7 +43,7 @@ pub fn Request.takes_access_away(self) -> Bool {
 
 const verbs: [Str] = [
   "PING", "CALL", "ANSWER", "DECLINE", "SAY", "HANGUP", "APPROVE", "REVOKE", "PASS", "CHECKIN",
-  "CHECKOUT", "UNTIL", "STAYS", "CLOSE", "REOPEN", "CLOSURES", "INVITE", "INVITES",
+  "CHECKOUT", "UNTIL", "STAYS", "CLOSE", "REOPEN", "CLOSURES", "INVITE", "INVITES", "ENTER",
 ]
 
 pub fn parse(line: [u8]) -> Request {
@@ -64,6 +65,8 @@ pub fn parse(line: [u8]) -> Request {
     ["INVITE", from, until, uses, "step-free"] =>
       :invite(parse_terms(from, until, uses, step_free: true))
     ["INVITES"] => :list_invitations
+    ["ENTER", code] => :enter(code, step_free: false)
+    ["ENTER", code, "step-free"] => :enter(code, step_free: true)
     ["CHECKIN", apartment, until] => :manage(:check_in(parse_name(apartment), parse_time(until)))
     ["CHECKOUT", apartment] => :manage(:check_out(parse_name(apartment)))
     ["UNTIL", apartment, until] => :manage(:move_end(parse_name(apartment), parse_time(until)))
@@ -110,6 +113,7 @@ pub type Notice =
   | progress(id: CallId, progress: Progress)
   | hear(id: CallId, speech: Speech)
   | passes(id: CallId, passes: List<Pass>)
+  | arrived(invitation: InvitationId, visit: CallId, panel: Name)
 
 pub fn Notice.line(self) -> Text {
   claim not result.starts_with("OPEN")
@@ -118,6 +122,7 @@ pub fn Notice.line(self) -> Text {
     :ring(id, panel, dial) => "RING {id} {panel} {describe_dial(dial)}"
     :hear(id, speech) => "HEAR {id} {speech}"
     :passes(id, passes) => pass_listing("PASSES {id}", passes)
+    :arrived(invitation, visit, panel) => "ARRIVED {invitation} {visit} {panel}"
     :quiet(id) => "QUIET {id}"
     :progress(id, progress) => "{progress.name.upper_ascii()} {id}"
   }

@@ -24,6 +24,8 @@ test "a request with a malformed argument is refused, and not guessed at" {
     "INVITE 2020-01-01T00:00:00Z 2020-01-01T00:30:00+01:00 1",
     "INVITE now 2098-01-01T00:00:00Z 1",
     "INVITES 101",
+    "ENTER",
+    "ENTER code stepfree",
   )
   expect parse(line) fails Refusal.bad_arguments
 }

@@ -10,7 +10,7 @@ pub type Refusal =
   | not_answered       // Nobody has picked up yet.
   | congested          // The other end hasn't read what was said before.
   | no_route           // Every way there is closed, or has steps that the visitor can't take.
-  | denied             // The pass doesn't open a door at this panel now.
+  | denied             // The pass or the invitation isn't good at this panel now.
   | occupied           // The apartment already has a guest.
   | vacant             // The apartment has no guest.
   | past               // The stay or the invitation would already be over.

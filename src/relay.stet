@@ -67,7 +67,7 @@ pub fn run(
     identical(state.stays, old state.stays) and identical(state.closures, old state.closures)
   }
 
-  claim if request is not :approve(_) | :revoke(_) | :show_pass(_) {
+  claim if request is not :approve(_) | :revoke(_) | :show_pass(_) | :enter(_, _) {
     identical(state.visits, old state.visits)
   }
 
@@ -159,7 +159,7 @@ pub fn run(
 spec fn may_send(party: Party, request: Request) -> Bool {
   match request {
     :ping | :say(_, _) | :hang_up(_) => true
-    :call(_) | :show_pass(_) => party is :panel(_)
+    :call(_) | :show_pass(_) | :enter(_, _) => party is :panel(_)
     :answer(_) | :decline(_) | :approve(_) | :revoke(_) => party is :guest(_) | :desk
     :invite(_) | :list_invitations => party is :guest(_)
     :manage(_) => party is :desk
@@ -200,6 +200,10 @@ fn run_for_panel(
     ) {
       :open(door) => "OPEN {door.name}"
       :detour(passes) => protocol.pass_listing("DETOUR", passes)
+    }
+    :enter(code, step_free) => {
+      arrival = admission.enter(edit state, building, panel, secrets.hash(code), step_free, now)
+      protocol.pass_listing("OK {arrival.visit}", arrival.passes)
     }
     else => fail Refusal.not_allowed
   }

@@ -2,7 +2,7 @@
 import server/saved_state
 import server/store
 import ./calls { Call, CallId }
-import ./invitations { Invitations }
+import ./invitations { InvitationId, Invitations }
 import ./names { Name }
 import ./refusal { Goodbye }
 import ./secrets { Hash }
@@ -70,13 +70,13 @@ pub State is saved_state.Stored {
     proved require kept_parties
 
     kept_approvals = tx.keeps_rule(
-      "a visit begins only as its host ends its call",
-      begins_only_approved_visits(before, after, tx.now),
+      "a visit begins only as its host ends its call, or as its invitation loses a use",
+      begins_only_allowed_visits(before, after, tx.now),
     )
     proved require kept_approvals
 
     kept_visits = tx.keeps_rule(
-      "a visit keeps its host and goal, and isn't revived",
+      "a visit keeps its host, goal and invitation, and isn't revived",
       edits_only_live_visits(before, after, tx.now),
     )
     proved require kept_visits
@@ -89,25 +89,42 @@ pub State is saved_state.Stored {
   }
 }
 
-// A call is gone once it's approved, so a visit that has ended can't be put back.
-fn begins_only_approved_visits(before: State, after: State, now: Moment) -> Bool {
+// A visit takes away the call or the use that it came from, so one that has ended can't be put
+// back.
+fn begins_only_allowed_visits(before: State, after: State, now: Moment) -> Bool {
   after.visits.all_changes(before.visits, (id, old_visit, new_visit) => {
     (none, some(visit)) = (old_visit, new_visit) else return true
-    call = before.calls.get(id) else return false
-    was_asked = match call.stage {
-      :ringing => call.callee.line() == visit.host.line()
-      :talking(answerer) => before.sessions.party_of(answerer)?.line() == visit.host.line()
-      :declined | :over => false
+    before.can_host(visit.host, now) and match visit.invitation {
+      none => ends_call(before, after, id, visit.host)
+      some(invitation) => spends_use(before, after, invitation, visit, now)
     }
-
-    was_asked and before.can_host(visit.host, now) and not after.calls.has(id)
   })
+}
+
+fn ends_call(before: State, after: State, id: CallId, host: Host) -> Bool {
+  call = before.calls.get(id) else return false
+  was_asked = match call.stage {
+    :ringing => call.callee.line() == host.line()
+    :talking(answerer) => before.sessions.party_of(answerer)?.line() == host.line()
+    :declined | :over => false
+  }
+
+  was_asked and not after.calls.has(id)
+}
+
+fn spends_use(before: State, after: State, id: InvitationId, visit: Visit, now: Moment) -> Bool {
+  invitation = before.invitations.get(id) else return false
+  visit.host == :guest(invitation.guest)
+    and invitation.terms.from <= now < invitation.terms.until
+    and (visit.goal.step_free or not invitation.terms.step_free)
+    and after.invitations.get(id) == invitation.after_use()
 }
 
 fn edits_only_live_visits(before: State, after: State, now: Moment) -> Bool {
   after.visits.all_changes(before.visits, (_, old_visit, new_visit) => {
     (some(was), some(visit)) = (old_visit, new_visit) else return true
-    (visit.host, visit.goal, visit.since) == (was.host, was.goal, now)
+    (visit.host, visit.goal, visit.invitation) == (was.host, was.goal, was.invitation)
+      and visit.since == now
       and not was.has_expired(now)
       and before.can_host(was.host, now)
   })

@@ -19,7 +19,7 @@ fn ringing_ann() -> (Bench, CallId) {
 // Returns a visit that begins now, with a pass for each word of `codes`.
 fn Bench.visit(self, codes: Str, host: Host = ann, area: Name = "east-2") -> Visit {
   passes = codes.words().map(code => Pass { door: "gate", code })
-  Visit(host, Goal { area, step_free: false }, passes, @now)
+  Visit(host, Goal { area, step_free: false }, none, passes, @now)
 }
 
 // Whether the store would let a change end the call and save this visit.

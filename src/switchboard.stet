@@ -1,5 +1,4 @@
 // Keeps the calls that are in progress, and tells each device what has happened to them.
-import codec
 import ./admission
 import ./building { Building }
 import ./calls { Call, CallId, Dial, Progress }
@@ -7,6 +6,7 @@ import ./names { Name }
 import ./privacy
 import ./protocol { Approval, Notice, Speech }
 import ./refusal { Refusal }
+import ./secrets
 import ./sessions { Line, SessionId, Sessions }
 import ./state { State }
 import ./visits { Host }
@@ -32,7 +32,7 @@ pub fn place_call(
 
   if state.calls.count_by(it => it.participant, visitor) > 0 { fail Refusal.in_a_call }
 
-  id = codec.hex(Random.bytes(8))
+  id = secrets.new_id()
   call = Call(visitor, panel, dial, now)
   state.sessions.tell_line(dial.callee.line(), ring_notice(id, call))
   state.calls.insert(id, call)
@@ -81,7 +81,7 @@ pub fn approve(
         hearer == approved.visitor
           and notice is :passes(_, sent)
           and admission.doors_of(sent) == result
-          and admission.is_saved(state.visits.row(approval.id), host, goal, sent, now)
+          and admission.is_saved(state.visits.row(approval.id), host, goal, none, sent, now)
       }
   }
 
@@ -92,7 +92,8 @@ pub fn approve(
   id = approval.id
   var call = find_call(state, id)
   call.approve(session, host.line(), approval.step_free)
-  passes = admission.admit(edit state, building, id, call, host, now)
+  passes =
+    admission.admit(edit state, building, id, call.panel, host, call.dial.step_free, none, now)
   state.sessions.tell(call.visitor, :passes(id, passes))
   publish(edit state, id, call)
   passes.map(pass => pass.door)

@@ -1,6 +1,7 @@
-// One approved visit, with the passes that it has left.
+// One approved or invited visit, with the passes that it has left.
 import server/store
 import ./building { Door }
+import ./invitations { InvitationId }
 import ./names { Name }
 import ./routes { Goal }
 import ./secrets { Hash }
@@ -11,7 +12,7 @@ import ./timing
 // How long a visitor has to reach each door.
 const pass_time = 3m
 
-// Who approved a visit.
+// Who approved a visit, or gave out its invitation.
 pub type Host = guest(Guest) | desk
 
 pub fn Host.line(self) -> Line {
@@ -47,16 +48,23 @@ pub type Visit {
   pub readonly host: Host,
   pub readonly goal: Goal,
   pub readonly stubs: List<Stub>,  // For the doors that are still ahead, in order.
-  pub readonly since: Moment,      // When the passes were issued, or the last one was used.
+  pub readonly since: Moment,  // When the passes were issued, or the last one was used.
+  pub readonly invitation: InvitationId? = none,  // The one that it came from, which may be gone.
 }
 
 pub Visit is store.Row
 
-pub fn Visit.new(host: Host, goal: Goal, passes: [Pass], now: Moment) -> Visit {
+pub fn Visit.new(
+  host: Host,
+  goal: Goal,
+  take invitation: InvitationId?,
+  passes: [Pass],
+  now: Moment,
+) -> Visit {
   claim result.has_just(passes)
 
   stubs = passes.map(pass => Stub { door: pass.door, code_hash: secrets.hash(pass.code) })
-  Visit { host, goal, stubs, since: now }
+  Visit { host, goal, stubs, since: now, invitation }
 }
 
 pub spec fn Visit.doors(self) -> [Name] { @stubs.map(stub => stub.door) }
