@@ -7,6 +7,7 @@ import ./refusal { Refusal }
 import ./routes { Goal }
 import ./secrets { Hash }
 import ./state { State }
+import ./stays { Guest }
 import ./visits { Host, Pass, Visit }
 
 // Begins a visit that its host has approved or invited, and returns its passes.
@@ -297,6 +298,21 @@ pub fn revoke(edit state: State, host: Host, id: CallId) {
 
   if state.visits.get(id)?.host != host { fail Refusal.no_such_visit }
   state.visits.remove(id)
+}
+
+// Withdraws a guest's invitation, and cancels the passes that are left of the visits that came from
+// it. Those can outlast the invitation.
+pub fn withdraw(edit state: State, guest: Guest, invitation: InvitationId, now: Moment) {
+  var had_effect = state.invitations.remove(guest, invitation, now)
+  for (id, visit) in state.visits.all_with_key(it => it.invitation, invitation).to_list() {
+    if visit.host != :guest(guest) { continue }
+
+    // One that has expired goes too, since a clock that's put right could bring it back.
+    state.visits.remove(id)
+    if not visit.has_expired(now) { had_effect = true }
+  }
+
+  if not had_effect { fail Refusal.no_such_invitation }
 }
 
 fn save(edit state: State, id: CallId, take visit: Visit) {

@@ -85,3 +85,11 @@ pub fn Invitations.spend_use(edit self, id: InvitationId) {
   invitation = @by_id.get(id) else panic("it has just been looked up")
   if invitation.after_use() is some(left) { @by_id.put(id, left) } else { @by_id.remove(id) }
 }
+
+// Removes an invitation if it's this guest's, and returns whether it was still live.
+pub fn Invitations.remove(edit self, guest: Guest, id: InvitationId, now: Moment) -> Bool {
+  invitation = @by_id.get(id) else return false
+  if invitation.guest != guest { return false }
+  @by_id.remove(id)
+  invitation.is_live(now)
+}

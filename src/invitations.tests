@@ -67,9 +67,10 @@ test "a stay has at most 20 live invitations, counting those that are yet to ope
   bench.invite("cy", "{wide} 1")
 }
 
-test "only guests make and list invitations" {
+test "only guests make, list and withdraw invitations" {
   var bench = two_guests()
-  expect bench.send(each("desk", "gate"), each("INVITE {wide} 1", "INVITES")) == "ERR not_allowed"
+  line = each("INVITE {wide} 1", "INVITES", "UNINVITE {bench.invite("ann", "{wide} 1").id}")
+  expect bench.send(each("desk", "gate"), line) == "ERR not_allowed"
 }
 
 // ## Arriving
@@ -200,4 +201,118 @@ test "only a panel can show an invitation" {
   var bench = two_guests()
   invited = bench.invite("ann", "{wide} 1")
   expect bench.send(each("ann", "desk"), "ENTER {invited.code}") == "ERR not_allowed"
+}
+
+// ## Withdrawing
+
+test "a withdrawal cancels the code and its visits, and no other visit" {
+  var bench = two_guests()
+  invited = bench.invite("ann", "{wide} 3")
+  visitors = [bench.enter(invited.code), bench.enter(invited.code)]
+  other = bench.enter(bench.invite("ann", "{wide} 1").code)
+  call = bench.ask("gate", "CALL 101")
+  bench.ask("ann", "APPROVE {call}")
+  approved = Visitor { id: call, codes: codes_in(bench.hears("gate")) }
+
+  expect bench.send("bo", "UNINVITE {invited.id}") == "ERR no_such_invitation"
+  expect bench.send("ann", "UNINVITE {each(call, other.id)}") == "ERR no_such_invitation"
+  expect bench.send(each("ann", "tablet"), "UNINVITE {invited.id}") == "OK"
+  expect bench.send("gate", "ENTER {invited.code}") == "ERR denied"
+  for door in ["gate", "stairs"] {
+    for visitor in visitors { expect bench.show(visitor, door) == "ERR denied" }
+    for visitor in [approved, other] { expect bench.show(visitor, door) == "OPEN {door}" }
+  }
+}
+
+test "an invitation that's over can be withdrawn while one of its visits is under way" {
+  var bench = two_guests()
+  invited = bench.invite("ann", "{bench.now + 2s} {bench.now + 4s} 5")
+  expect bench.send("gate", "ENTER {invited.code}") == "ERR denied"
+  bench.wait(3s)
+  visitor = bench.enter(invited.code)
+  bench.wait(2s)
+  expect bench.send("gate", "ENTER {invited.code}") == "ERR denied"
+  expect bench.show(visitor, "gate") == "OPEN gate"
+
+  expect bench.send("bo", "UNINVITE {invited.id}") == "ERR no_such_invitation"
+  expect bench.send("ann", "UNINVITE {invited.id}") == "OK"
+  expect bench.show(visitor, "stairs") == "ERR denied"
+  expect bench.send("ann", "UNINVITE {invited.id}") == "ERR no_such_invitation"
+}
+
+test "there's nothing to withdraw once an invitation and its visits have all ended" {
+  var bench = two_guests()
+  invited = bench.invite("ann", "{bench.now} {bench.now + 1s} {each(1, 2)}")
+  visitor = bench.enter(invited.code)
+  bench.wait(1s)
+  match each(0..3) {
+    0 => for door in ["gate", "stairs"] { expect bench.show(visitor, door) == "OPEN {door}" }
+    1 => bench.ask("ann", "REVOKE {visitor.id}")
+    else => bench.wait(3m - 1s)
+  }
+
+  expect bench.send("ann", "UNINVITE {invited.id}") == "ERR no_such_invitation"
+}
+
+test "a withdrawal cancels a detour's passes too" {
+  var bench = two_guests()
+  invited = bench.invite("ann", "{wide} 1")
+  var visitor = bench.enter(invited.code)
+  bench.ask("desk", "CLOSE stairs")
+  visitor.codes = codes_in(bench.show(visitor, "gate"))
+  expect visitor.codes.keys() == ["gate", "entrance", "elevator-1"]
+  expect bench.show(visitor, "gate") == "OPEN gate"
+
+  bench.ask("ann", "UNINVITE {invited.id}")
+  expect bench.show(visitor, "entrance") == "ERR denied"
+}
+
+test "a withdrawal that's made while the clock is wrong still cancels the passes" {
+  var bench = two_guests()
+  invited = bench.invite("ann", "{wide} 2")
+  visitor = bench.enter(invited.code)
+  error = each(1h, -1h)
+  bench.wait(error)
+  bench.ask("ann", "UNINVITE {invited.id}")
+  bench.wait(-error)
+  expect bench.show(visitor, "gate") == "ERR denied"
+}
+
+test "an invitation ends with its stay, and the next guest knows nothing of it" {
+  var bench = two_guests()
+  invited = bench.invite("ann", "{wide} 5")
+  visitor = bench.enter(invited.code)
+  if each(true, false) {
+    bench.ask("desk", "CHECKOUT 101")
+  } else {
+    bench.ask("desk", "UNTIL 101 {bench.now + 1s}")
+    bench.wait(1s)
+  }
+
+  bench.check_in("cy", "101")
+  if each(false, true) { bench.ask("desk", "CLOSE gate") }
+  expect bench.send("gate", "ENTER {invited.code}") == "ERR denied"
+  for door in ["gate", "stairs"] { expect bench.show(visitor, door) == "ERR denied" }
+  expect bench.send("cy", "INVITES") == "OK" and bench.hears("cy") == ""
+  expect bench.send("cy", "UNINVITE {invited.id}") == "ERR no_such_invitation"
+}
+
+test "every bad code is denied alike, whatever is closed" {
+  var bench = two_guests()
+  early = bench.invite("ann", "{bench.now + 1h} {bench.now + 2h} 1")
+  late = bench.invite("ann", "{bench.now} {bench.now + 1s} 1")
+  (used_up, withdrawn) = (bench.invite("ann", "{wide} 1"), bench.invite("ann", "{wide} 1"))
+  host_left = bench.invite("bo", "{wide} 1")
+  bench.enter(used_up.code)
+  bench.ask("ann", "UNINVITE {withdrawn.id}")
+  bench.ask("desk", "CHECKOUT 203")
+  bench.wait(1s)
+  _ = bench.hears("ann")
+
+  if each(false, true) { bench.ask("desk", "CLOSE courtyard") }
+  for code in [early.code, late.code, used_up.code, withdrawn.code, host_left.code, early.id] {
+    expect bench.send("gate", "ENTER {code}") == "ERR denied"
+  }
+
+  expect bench.hears("ann") == ""
 }

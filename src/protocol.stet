@@ -24,6 +24,7 @@ pub type Request =
   | show_pass(code: Text)
   | invite(Terms)
   | list_invitations
+  | withdraw(InvitationId)
   | enter(code: Text, step_free: Bool)
   | manage(Management)
 
@@ -38,12 +39,13 @@ pub type Management =
   | list_closures
 
 pub fn Request.takes_access_away(self) -> Bool {
-  self is :revoke(_) | :manage(:check_out(_) | :move_end(_, _) | :close(_))
+  self is :revoke(_) | :withdraw(_) | :manage(:check_out(_) | :move_end(_, _) | :close(_))
 }
 
 const verbs: [Str] = [
   "PING", "CALL", "ANSWER", "DECLINE", "SAY", "HANGUP", "APPROVE", "REVOKE", "PASS", "CHECKIN",
-  "CHECKOUT", "UNTIL", "STAYS", "CLOSE", "REOPEN", "CLOSURES", "INVITE", "INVITES", "ENTER",
+  "CHECKOUT", "UNTIL", "STAYS", "CLOSE", "REOPEN", "CLOSURES", "INVITE", "INVITES", "UNINVITE",
+  "ENTER",
 ]
 
 pub fn parse(line: [u8]) -> Request {
@@ -65,6 +67,7 @@ pub fn parse(line: [u8]) -> Request {
     ["INVITE", from, until, uses, "step-free"] =>
       :invite(parse_terms(from, until, uses, step_free: true))
     ["INVITES"] => :list_invitations
+    ["UNINVITE", id] => :withdraw(id)
     ["ENTER", code] => :enter(code, step_free: false)
     ["ENTER", code, "step-free"] => :enter(code, step_free: true)
     ["CHECKIN", apartment, until] => :manage(:check_in(parse_name(apartment), parse_time(until)))

@@ -24,6 +24,7 @@ test "a request with a malformed argument is refused, and not guessed at" {
     "INVITE 2020-01-01T00:00:00Z 2020-01-01T00:30:00+01:00 1",
     "INVITE now 2098-01-01T00:00:00Z 1",
     "INVITES 101",
+    "UNINVITE",
     "ENTER",
     "ENTER code stepfree",
   )
@@ -33,4 +34,9 @@ test "a request with a malformed argument is refused, and not guessed at" {
 test "a line that isn't text, or has no known verb, ends the connection" {
   expect parse(concat(["PASS ", [u8(0xff)]])) fails Goodbye.unknown_command
   expect parse(each("", " PING", "ping", "OPEN gate")) fails Goodbye.unknown_command
+}
+
+test "a withdrawal may use the room that a full disk keeps for revocations" {
+  expect parse(each("UNINVITE id", "REVOKE id")).takes_access_away()
+  expect not parse(each("INVITE {wide} 1", "ENTER code")).takes_access_away()
 }

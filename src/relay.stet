@@ -67,7 +67,7 @@ pub fn run(
     identical(state.stays, old state.stays) and identical(state.closures, old state.closures)
   }
 
-  claim if request is not :approve(_) | :revoke(_) | :show_pass(_) | :enter(_, _) {
+  claim if request is not :approve(_) | :revoke(_) | :show_pass(_) | :enter(_, _) | :withdraw(_) {
     identical(state.visits, old state.visits)
   }
 
@@ -161,7 +161,7 @@ spec fn may_send(party: Party, request: Request) -> Bool {
     :ping | :say(_, _) | :hang_up(_) => true
     :call(_) | :show_pass(_) | :enter(_, _) => party is :panel(_)
     :answer(_) | :decline(_) | :approve(_) | :revoke(_) => party is :guest(_) | :desk
-    :invite(_) | :list_invitations => party is :guest(_)
+    :invite(_) | :list_invitations | :withdraw(_) => party is :guest(_)
     :manage(_) => party is :desk
   }
 }
@@ -227,6 +227,10 @@ fn run_for_guest(
     :list_invitations => {
       live = state.invitations.list(guest, now)
       protocol.listing("OK", live.map(((id, kept)) => protocol.describe_invitation(id, kept.terms)))
+    }
+    :withdraw(id) => {
+      admission.withdraw(edit state, guest, id, now)
+      "OK"
     }
     else => run_for_host(edit state, building, session, :guest(guest), request, now)
   }

@@ -24,11 +24,12 @@ pub CallIndexes is store.Indexes<CallId, Call> {
   }
 }
 
-pub data VisitIndexes { next_code: store.Index<Hash> }
+pub data VisitIndexes { next_code: store.Index<Hash>, invitation: store.Index<InvitationId> }
 
 pub VisitIndexes is store.Indexes<CallId, Visit> {
   fn add_keys(edit self, _id: CallId, visit: Visit) {
     if visit.stubs.first() is some(next) { @next_code.add_unique(next.code_hash) }
+    if visit.invitation is some(invitation) { @invitation.add(invitation) }
   }
 }
 
