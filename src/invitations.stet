@@ -93,3 +93,12 @@ pub fn Invitations.remove(edit self, guest: Guest, id: InvitationId, now: Moment
   @by_id.remove(id)
   invitation.is_live(now)
 }
+
+// This makes their ends final, even if the clock is later set back.
+pub fn Invitations.remove_ended(edit self, stays: Stays, now: Moment) {
+  for (id, invitation) in @by_id.all().to_list() {
+    if not invitation.is_live(now) or not stays.is_staying(invitation.guest, now) {
+      @by_id.remove(id)
+    }
+  }
+}

@@ -316,3 +316,16 @@ test "every bad code is denied alike, whatever is closed" {
 
   expect bench.hears("ann") == ""
 }
+
+test "the timer removes the invitations that are over or whose stay is, and no others" {
+  var bench = two_guests()
+  early = bench.invite("ann", "{bench.now + 1h} {bench.now + 2h} 1")
+  bench.invite("ann", "{bench.now} {bench.now + 1s} 1")
+  bench.invite("bo", "{wide} 1")
+  bench.ask("desk", "CHECKOUT 203")
+  bench.check_in("cy", "203")
+  open = bench.invite("cy", "{wide} 1")
+
+  bench.state.invitations.remove_ended(bench.state.stays, bench.now + 1s)
+  expect bench.state.invitations.by_id.all().keys() == [early.id, open.id].sorted()
+}

@@ -5,7 +5,7 @@ import server/scenarios {
   start, wait, write_bytes,
 }
 
-import ./helpers
+import ./helpers { wide }
 
 with scenarios
 
@@ -523,5 +523,25 @@ test "a door stays shut if the use of its pass can't be saved" {
 test "a line that's too long closes the connection" {
   with_ann(() => {
     expect send("gate", "PASS {"0".repeat(2_048)}") == "BYE too_long"
+  })
+}
+
+// ## Invitations
+
+// Has Ann invite somebody, and returns the invitation's id and code.
+fn invite(terms: Str) -> (Text, Text) {
+  ["OK", id, code] = send("ann", "INVITE {terms}").words().list()[..] else panic("it was refused")
+  (id, code)
+}
+
+test "an invitation that's over stays over if the clock is set back, and its visit goes on" {
+  with_ann(() => {
+    (id, code) = invite("2027-03-01T08:00:00Z 2027-03-01T09:01:00Z 5")
+    passes = helpers.codes_in(send("gate", "ENTER {code}"))
+    wait(90s)
+    move_clock(-60s)
+    expect send("gate", "ENTER {code}") == "ERR denied"
+    expect send("gate", "PASS {passes["gate"]}") == "OPEN gate"
+    expect receive("ann").starts_with("ARRIVED {id} ") and send("ann", "UNINVITE {id}") == "OK"
   })
 }

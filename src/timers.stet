@@ -14,6 +14,7 @@ pub fn run() {
     presence.end_leftover_sessions()
     sweep((state, now) => switchboard.time_out_calls(edit state, now))
     sweep((state, now) => state.stays.remove_ended(now))
+    sweep((state, now) => state.invitations.remove_ended(state.stays, now))
     sweep((state, now) => admission.remove_expired(edit state, now))
   }
 }
