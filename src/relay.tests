@@ -1,5 +1,5 @@
 import clock { FakeRandom }
-import ./bench { Bench }
+import ./bench { Bench, Invited }
 import ./helpers { codes_in }
 
 // Without this, random numbers are generated like any other input, and so repeat.
@@ -23,6 +23,7 @@ type Probe =
   | desk_approves
   | visit_bo(step_free: Bool)
   | show_pass(Choice)  // One of the latest passes, or one that's made up.
+  | enter(step_free: Bool)
   | close(Choice)
   | reopen(Choice)
 
@@ -36,6 +37,7 @@ data World {
   seen: Text = "",                 // All that the panels have been sent.
   id: Text = "no-call",            // The latest call.
   codes: Map<Text, Text> = Map(),  // The latest passes.
+  invitation: Text = "made-up",    // The code that the visitor shows.
   randoms: List<Text> = [],        // Every id and code so far.
 }
 
@@ -91,6 +93,11 @@ fn World.probe(edit self, probe: Probe) {
       door = @codes.keys().get(choice) else "east-door"
       panel = @bench.building.doors[door].panel_name()
       @see(@bench.send(panel, "PASS {@codes.get(door) else "made-up"}"))
+    }
+    :enter(step_free) => {
+      reply = @bench.send("gate", "ENTER {@invitation}{if step_free { " step-free" } else { "" }}")
+      if reply.strip_prefix("OK ") is some(rest) { @randoms.push(rest.cut(' ').0) }
+      @see(reply)
     }
     :close(choice) => @bench.ask("desk", "CLOSE {places[choice]}")
     :reopen(choice) => @bench.ask("desk", "REOPEN {places[choice]}")
@@ -179,6 +186,42 @@ test "a pass whose host has left looks like one that they took back" (
   expect seen_at_panels(stayed, occupied) == seen_at_panels(left, without_secrets(occupied))
 }
 
+// Ann has invited somebody, who is yet to come.
+fn invited_by_ann() -> (World, Invited) {
+  var world = World()
+  world.act_in_secret(:check_in(200))
+  invited = world.bench.invite("ann", "{world.bench.now} {world.bench.now + 1000h} 100")
+  world.invitation = invited.code
+  (world, invited)
+}
+
+test "an invitation whose host has left looks like one that they withdrew" (
+  steps: List<(Secret, Probe)>,
+) {
+  set_time_limit(120s)
+  var (stayed, invited) = invited_by_ann()
+  stayed.probe(:enter(false))
+  expect stayed.codes.has("gate")
+
+  var left = copy stayed
+  stayed.bench.ask("ann", "UNINVITE {invited.id}")
+  left.act_in_secret(:check_out)
+  occupied = [(Secret.nothing, Probe.enter(false)), (Secret.nothing, Probe.show_pass(0))] + steps
+  expect seen_at_panels(stayed, occupied) == seen_at_panels(left, without_secrets(occupied))
+}
+
+test "a good invitation doesn't show whether its host's handsets are connected" {
+  (online, _) = invited_by_ann()
+  var offline = copy online
+  offline.act_in_secret(:go_offline)
+
+  probes: List<Probe> = [:enter(false), :show_pass(0), :close(1), :enter(true), :show_pass(1)]
+  steps = probes.map(probe => (Secret.nothing, probe))
+  seen = seen_at_panels(online, steps)
+  expect seen.contains("OPEN") and seen.contains("no_route")
+  expect seen_at_panels(offline, steps) == seen
+}
+
 // ## Doors, against a model written from the spec
 
 type Event =
@@ -243,4 +286,176 @@ test "a door opens exactly when it's next, in time, and its host is still stayin
       :wait(seconds) => bench.wait(1s * seconds)
     }
   }
+}
+
+// ## Invitations, against a model written from the ticket
+
+type Minutes = Int where 0 <= it <= 3
+
+type Step =
+  | invite(opens_in: Minutes, length: Minutes, uses: Choice, step_free: Bool)
+  | enter(invitation: Choice, step_free: Bool)
+  | withdraw(invitation: Choice, by_neighbor: Bool)
+  | revoke(visit: Choice)
+  | walk_on(visit: Choice)
+  | toggle_gate
+  | change_guests
+  | wait(Minutes)
+  | sweep
+
+// Nothing is ever removed from the model.
+data ModelInvitation {
+  invited: Invited,
+  host: Int,
+  from: Moment,
+  until: Moment,
+  left: Int,
+  step_free: Bool,
+  is_withdrawn: Bool = false,
+}
+
+data ModelVisit { id: Text, invitation: Int, passes: List<(Text, Text)>, deadline: Moment }
+
+data Model {
+  bench: Bench,
+  guest: Int = 0,  // Each guest in 101 has the next number.
+  is_gate_closed: Bool = false,
+  invitations: List<ModelInvitation> = [],
+  visits: List<ModelVisit> = [],
+}
+
+fn Model.is_live(self, invitation: ModelInvitation) -> Bool {
+  invitation.host == @guest
+    and not invitation.is_withdrawn
+    and invitation.left > 0
+    and @bench.now < invitation.until
+}
+
+fn Model.is_under_way(self, visit: ModelVisit) -> Bool {
+  invitation = @invitations[visit.invitation]
+  invitation.host == @guest
+    and not invitation.is_withdrawn
+    and not visit.passes.is_empty()
+    and @bench.now < visit.deadline
+}
+
+// Choices count back from the newest.
+fn pick(choice: Choice, count: Int) -> Int { count - 1 - choice % count }
+
+fn Model.invite(edit self, from: Moment, until: Moment, uses: Int, step_free: Bool) {
+  terms = "{from} {until} {uses}{if step_free { " step-free" } else { "" }}"
+  refusal: Text? = if from >= until or uses == 0 {
+    "bad_arguments"
+  } else if until <= @bench.now {
+    "past"
+  } else if @invitations.count(invitation => @is_live(invitation)) == 20 {
+    "too_many"
+  } else {
+    none
+  }
+
+  if refusal is some(reason) {
+    expect @bench.send("guest", "INVITE {terms}") == "ERR {reason}"
+    return
+  }
+
+  invited = @bench.invite("guest", terms)
+  @invitations.push(ModelInvitation { invited, host: @guest, from, until, left: uses, step_free })
+}
+
+fn Model.enter(edit self, number: Int, step_free: Bool) {
+  invitation = @invitations[number]
+  reply = @bench.send(
+    "gate",
+    "ENTER {invitation.invited.code}{if step_free { " step-free" } else { "" }}",
+  )
+  is_good = @is_live(invitation) and invitation.from <= @bench.now
+  if not is_good or @is_gate_closed {
+    expect reply == if is_good { "ERR no_route" } else { "ERR denied" }
+    return
+  }
+
+  id = reply.words().list()[1]
+  passes = codes_in(reply).map((door, code) => (door, code))
+  expect passes.map(pass => pass.0).join(" ")
+    == if step_free or invitation.step_free { "gate entrance elevator-1" } else { "gate stairs" }
+  expect @bench.hears("guest") == "ARRIVED {invitation.invited.id} {id} gate"
+  @invitations[number].left -= 1
+  @visits.push(ModelVisit { id, invitation: number, passes, deadline: @bench.now + 3m })
+}
+
+fn Model.withdraw(edit self, number: Int, by_neighbor: Bool) {
+  works = not by_neighbor
+    and (@is_live(@invitations[number])
+      or @visits.any(visit => visit.invitation == number and @is_under_way(visit)))
+  device = if by_neighbor { "neighbor" } else { "guest" }
+  expect @bench.send(device, "UNINVITE {@invitations[number].invited.id}")
+    == if works { "OK" } else { "ERR no_such_invitation" }
+  if works { @invitations[number].is_withdrawn = true }
+}
+
+fn Model.revoke(edit self, number: Int) {
+  if not @is_under_way(@visits[number]) { return }
+  @bench.ask("guest", "REVOKE {@visits[number].id}")
+  @visits[number].deadline = @bench.now
+}
+
+fn Model.walk_on(edit self, number: Int) {
+  (door, code) = @visits[number].passes.first() else return
+  reply = @bench.send(@bench.building.doors[door].panel_name(), "PASS {code}")
+  if not @is_under_way(@visits[number]) {
+    expect reply == "ERR denied"
+  } else if door == "gate" and @is_gate_closed {
+    expect reply == "ERR no_route"
+  } else {
+    expect reply == "OPEN {door}"
+    _ = @visits[number].passes.remove(0)
+    @visits[number].deadline = @bench.now + 3m
+  }
+}
+
+fn Model.take_step(edit self, step: Step) {
+  now = @bench.now
+  match step {
+    :invite(opens_in, length, uses, step_free) => {
+      from = now + 1m * (opens_in - 1)
+      @invite(from, from + 1m * length, uses, step_free)
+    }
+    :enter(choice, step_free) => @enter(pick(choice, @invitations.size), step_free)
+    :withdraw(choice, by_neighbor) => @withdraw(pick(choice, @invitations.size), by_neighbor)
+    :revoke(choice) => @revoke(pick(choice, @visits.size))
+    :walk_on(choice) => @walk_on(pick(choice, @visits.size))
+    :toggle_gate => {
+      @bench.ask("desk", if @is_gate_closed { "REOPEN gate" } else { "CLOSE gate" })
+      @is_gate_closed = not @is_gate_closed
+    }
+    :change_guests => {
+      _ = @bench.send("desk", "CHECKOUT 101")
+      @bench.check_in("guest", "101", 1000h)
+      @guest += 1
+    }
+    :wait(minutes) => @bench.wait(1m * minutes)
+    :sweep => {
+      @bench.state.invitations.remove_ended(@bench.state.stays, now)
+      admission.remove_expired(edit @bench.state, now)
+    }
+  }
+}
+
+fn ModelInvitation.as_listed(self) -> Text {
+  " {@invited.id}={@from},{@until},{@left}{if @step_free { ",step-free" } else { "" }}"
+}
+
+test "invitations and their passes do just what the ticket says" (steps: List<Step>) {
+  set_time_limit(120s)
+  var model = Model { bench: Bench() }
+  model.bench.check_in("neighbor", "203", 1000h)
+  for step in [Step.change_guests, Step.invite(1, 3, 3, false), Step.enter(0, false)] + steps {
+    model.take_step(step)
+    live = model.invitations.filter(invitation => model.is_live(invitation))
+    expect model.bench.send("guest", "INVITES") == "OK" + live.map(it => it.as_listed()).join("")
+    for device in ["guest", "neighbor", "desk", "gate"] { expect model.bench.hears(device) == "" }
+  }
+
+  for number in 0..model.visits.size { model.walk_on(number) }
 }
