@@ -102,3 +102,14 @@ pub fn Invitations.remove_ended(edit self, stays: Stays, now: Moment) {
     }
   }
 }
+
+// ## Rules for every change
+
+// An invitation is made for a guest who is staying, and after that it only ever loses a use.
+pub fn Invitations.only_lose_uses(self, before: Invitations, stays: Stays, now: Moment) -> Bool {
+  @by_id.all_changes(before.by_id, (_, old_invitation, new_invitation) => {
+    invitation = new_invitation else return true
+    was = old_invitation else return stays.is_staying(invitation.guest, now)
+    was.after_use() == invitation
+  })
+}

@@ -329,3 +329,31 @@ test "the timer removes the invitations that are over or whose stay is, and no o
   bench.state.invitations.remove_ended(bench.state.stays, bench.now + 1s)
   expect bench.state.invitations.by_id.all().keys() == [early.id, open.id].sorted()
 }
+
+// ## The store's rule, which no real change breaks
+
+test "the store lets an invitation be made only during its stay, and then only lose a use" {
+  var bench = two_guests()
+  id = bench.invite("ann", "{wide} 5").id
+  was = bench.state.invitations.get(id) else panic("it was just made")
+  used = was.after_use() else panic("it has uses left")
+  expect bench.may_save(id, used)
+  expect not bench.may_save(
+    id,
+    each(
+      Invitation { ..was, terms: Terms { ..was.terms, uses: 6 } },
+      Invitation { ..used, terms: Terms { ..used.terms, until: used.terms.until + 1s } },
+      Invitation { ..used, guest: Guest { apartment: "203", stay_number: 1 } },
+      Invitation { ..used, code_hash: secrets.hash("another") },
+    ),
+  )
+
+  another = Invitation { ..was, code_hash: secrets.hash("another") }
+  expect bench.may_save("another", another)
+  bench.ask("desk", "CHECKOUT 101")
+  expect not bench.may_save("another", another)
+}
+
+fn Bench.may_save(self, id: InvitationId, invitation: Invitation) -> Bool {
+  helpers.rule_broken_by(@state, @now, state => state.invitations.by_id.put(id, invitation)) is none
+}

@@ -82,6 +82,12 @@ pub State is saved_state.Stored {
     )
     proved require kept_visits
 
+    kept_terms = tx.keeps_rule(
+      "an invitation is made during its stay, and only ever loses a use",
+      after.invitations.only_lose_uses(before.invitations, before.stays, tx.now),
+    )
+    proved require kept_terms
+
     // This one can't be proved, since a random code might equal an old one.
     tx.guard_rule(
       "passes are used in order, or all replaced",
@@ -119,6 +125,8 @@ fn spends_use(before: State, after: State, id: InvitationId, visit: Visit, now: 
     and invitation.terms.from <= now < invitation.terms.until
     and (visit.goal.step_free or not invitation.terms.step_free)
     and after.invitations.get(id) == invitation.after_use()
+    and after.visits.count_by(it => it.invitation, id)
+      <= before.visits.count_by(it => it.invitation, id) + 1
 }
 
 fn edits_only_live_visits(before: State, after: State, now: Moment) -> Bool {

@@ -1,5 +1,5 @@
 // These tests break the rules about visits on purpose. No real change does, so nothing else would
-// notice if a rule were weakened. stays.tests does the same for stays.
+// notice if a rule were weakened. stays.tests and invitations.tests do the same for theirs.
 import ./bench { Bench }
 import ./helpers
 import ./routes { Goal }
@@ -17,9 +17,15 @@ fn ringing_ann() -> (Bench, CallId) {
 }
 
 // Returns a visit that begins now, with a pass for each word of `codes`.
-fn Bench.visit(self, codes: Str, host: Host = ann, area: Name = "east-2") -> Visit {
+fn Bench.visit(
+  self,
+  codes: Str,
+  host: Host = ann,
+  area: Name = "east-2",
+  invitation: InvitationId? = none,
+) -> Visit {
   passes = codes.words().map(code => Pass { door: "gate", code })
-  Visit(host, Goal { area, step_free: false }, none, passes, @now)
+  Visit(host, Goal { area, step_free: false }, invitation, passes, @now)
 }
 
 // Whether the store would let a change end the call and save this visit.
@@ -70,11 +76,51 @@ test "the store lets a visit's passes only be used in order, or all replaced" {
   }
 }
 
-test "the store lets no visit change its host or goal, or go on once it's over" {
+test "the store lets no visit change its host, goal or invitation, or go on once it's over" {
   var (bench, id) = visiting_ann()
   expect not bench.may_save(id, bench.visit("c d", host: :desk))
   expect not bench.may_save(id, bench.visit("c d", area: "west-2"))
+  expect not bench.may_save(id, bench.visit("c d", invitation: "another"))
 
   if each(false, true) { bench.ask("desk", "CHECKOUT 201") } else { bench.wait(2m) }
   expect not bench.may_save(id, bench.visit("c d"))
+}
+
+// Whether the store would let a change spend this many uses of an invitation, and save these
+// visits.
+fn Bench.may_enter(self, id: InvitationId, uses: Int, visits: [Visit]) -> Bool {
+  broken = helpers.rule_broken_by(@state, @now, state => {
+    for _ in 0..uses { state.invitations.spend_use(id) }
+    for number, visit in visits { state.visits.put("visit-{number}", visit) }
+  })
+
+  broken is none
+}
+
+test "the store lets an invitation begin one visit for each use, to its own guest" {
+  var (bench, _) = ringing_ann()
+  id = bench.invite("ann", "{bench.now} {bench.now + 1m} {each(1, 5)}").id
+  visit = bench.visit("a", invitation: id)
+  expect bench.may_enter(id, 1, [visit])
+  expect not bench.may_enter(id, 0, [visit])
+  expect not bench.may_enter(id, 1, [visit, bench.visit("b", invitation: id)])
+  expect not bench.may_enter(id, 1, [bench.visit("a", host: :desk, invitation: id)])
+  expect not bench.may_enter(id, 1, [bench.visit("a", invitation: "another")])
+}
+
+test "the store lets no invitation begin a visit outside its terms, or after its stay" {
+  var (bench, _) = ringing_ann()
+  fault = each(0..4)
+  id = bench.invite(
+    "ann",
+    "{bench.now} {bench.now + 1m} 5{if fault == 0 { " step-free" } else { "" }}",
+  ).id
+  match fault {
+    0 => {}
+    1 => bench.wait(-1ms)
+    2 => bench.wait(1m)
+    else => bench.ask("desk", "CHECKOUT 201")
+  }
+
+  expect not bench.may_enter(id, 1, [bench.visit("a", invitation: id)])
 }
