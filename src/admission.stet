@@ -1,11 +1,12 @@
 // Decides which doors open, and for whom.
 import ./building { Building, Door }
 import ./calls { CallId }
-import ./invitations { InvitationId }
+import ./invitations { Invitation, InvitationId, Terms }
 import ./names { Name }
 import ./refusal { Refusal }
 import ./routes { Goal }
 import ./secrets { Hash }
+import ./sessions { SessionId }
 import ./state { State }
 import ./stays { Guest }
 import ./visits { Host, Pass, Visit }
@@ -59,6 +60,20 @@ pub fn enter(
   step_free: Bool,
   now: Moment,
 ) -> Arrival {
+  claim if succeeds {
+    took_invitation(old state, state, building, panel, code_hash, step_free, now, result)
+  }
+
+  claim if succeeds {
+    every pass in result.passes { secrets.generate returned pass.code }
+  }
+
+  // Every bad code gets the same refusal, whatever is closed, and no good one does.
+  claim (fails Refusal.denied) == not is_good_invitation(old state, code_hash, now)
+
+  // A refusal spends nothing, and tells nobody.
+  claim if fails { identical(state, old state) }
+
   // This comes before the route, so that what's closed can't tell one bad code from another.
   (id, invitation) = state.invitations.with_code(code_hash) else fail Refusal.denied
   if not invitation.admits(state.stays, now) { fail Refusal.denied }
@@ -70,6 +85,65 @@ pub fn enter(
   state.invitations.spend_use(id)
   state.sessions.tell_line(host.line(), :arrived(id, visit, panel))
   Arrival { visit, passes }
+}
+
+pub spec fn is_good_invitation(state: State, code_hash: Hash, now: Moment) -> Bool {
+  any id: InvitationId {
+    state.invitations.row(id) is some(invitation)
+      and is_open_for(invitation, code_hash, now)
+      and state.stays.is_staying(invitation.guest, now)
+  }
+}
+
+// This is the invitation's code, and its window is open.
+spec fn is_open_for(invitation: Invitation, code_hash: Hash, now: Moment) -> Bool {
+  invitation.code_hash == code_hash and invitation.terms.from <= now < invitation.terms.until
+}
+
+// The code was good for one invitation, which has lost one use. One new visit leads from this panel
+// to that guest, without steps if either asked for that. No other line is told anything.
+pub spec fn took_invitation(
+  before: State,
+  after: State,
+  building: Building,
+  panel: Name,
+  code_hash: Hash,
+  step_free: Bool,
+  now: Moment,
+  arrival: Arrival,
+) -> Bool {
+  any id: InvitationId {
+    before.invitations.row(id) is some(invitation)
+      and is_open_for(invitation, code_hash, now)
+      and before.stays.is_staying(invitation.guest, now)
+      and has_lost_use(invitation, after.invitations.row(id))
+      and after.invitations.differ_only_at(before.invitations, id)
+      and building.area_of_panel(panel) is some(start)
+      and goal_of(building, :guest(invitation.guest), step_free or invitation.terms.step_free)
+        is some(goal)
+      and is_way(doors_of(arrival.passes), building, before.closed(), start, goal)
+      and before.visits.row(arrival.visit) is none
+      and is_saved(
+        after.visits.row(arrival.visit),
+        :guest(invitation.guest),
+        goal,
+        id,
+        arrival.passes,
+        now,
+      )
+      and after.visits.differs_only_at(before.visits, arrival.visit)
+      and every session: SessionId {
+        before.sessions.party_of(session)?.line() == :apartment(invitation.guest.apartment)
+          or after.sessions.agrees_on(before.sessions, session)
+      }
+  }
+}
+
+// An invitation goes with its last use.
+spec fn has_lost_use(before: Invitation, after: Invitation?) -> Bool {
+  left = after else return before.terms.uses == 1
+  left.terms.uses == before.terms.uses - 1
+    and left == Invitation { ..before, terms: Terms { ..before.terms, uses: left.terms.uses } }
 }
 
 // A visitor goes to their host's own area.
@@ -303,8 +377,29 @@ pub fn revoke(edit state: State, host: Host, id: CallId) {
 // Withdraws a guest's invitation, and cancels the passes that are left of the visits that came from
 // it. Those can outlast the invitation.
 pub fn withdraw(edit state: State, guest: Guest, invitation: InvitationId, now: Moment) {
+  claim succeeds == can_withdraw(old state, guest, invitation, now)
+  claim has_withdrawn(old state, state, guest, invitation)
+
   var had_effect = state.invitations.remove(guest, invitation, now)
-  for (id, visit) in state.visits.all_with_key(it => it.invitation, invitation).to_list() {
+  spec was_live = had_effect
+  rows = state.visits.all_with_key(it => it.invitation, invitation).to_list()
+  for done, (id, visit) in rows {
+    invariant every other: CallId {
+      state.visits.row(other) == (old state).visits.row(other)
+        or (state.visits.row(other) is none
+          and (old state).visits.row(other) is some(was)
+          and came_from(was, guest, invitation))
+    }
+
+    invariant every i in 0..done {
+      if rows[i].1.host == :guest(guest) { state.visits.row(rows[i].0) is none }
+    }
+
+    invariant had_effect
+      == (was_live or any i in 0..done {
+        rows[i].1.host == :guest(guest) and not rows[i].1.has_expired(now)
+      })
+
     if visit.host != :guest(guest) { continue }
 
     // One that has expired goes too, since a clock that's put right could bring it back.
@@ -313,6 +408,40 @@ pub fn withdraw(edit state: State, guest: Guest, invitation: InvitationId, now: 
   }
 
   if not had_effect { fail Refusal.no_such_invitation }
+}
+
+// The invitation is this guest's, and it's live or one of its visits is under way.
+pub spec fn can_withdraw(state: State, guest: Guest, id: InvitationId, now: Moment) -> Bool {
+  (state.invitations.row(id) is some(invitation)
+      and invitation.guest == guest
+      and now < invitation.terms.until)
+    or any visit_id: CallId {
+      state.visits.row(visit_id) is some(visit)
+        and came_from(visit, guest, id)
+        and visit.since <= now < visit.since + 3m
+    }
+}
+
+// Whatever this guest had of the invitation and its visits is gone, and nothing else is.
+pub spec fn has_withdrawn(before: State, after: State, guest: Guest, id: InvitationId) -> Bool {
+  after.invitations.differ_only_at(before.invitations, id)
+    and after.invitations.row(id)
+      == (if before.invitations.row(id)?.guest == guest {
+        none
+      } else {
+        before.invitations.row(id)
+      })
+    and every visit_id: CallId {
+      if before.visits.row(visit_id) is some(visit) and came_from(visit, guest, id) {
+        after.visits.row(visit_id) is none
+      } else {
+        after.visits.row(visit_id) == before.visits.row(visit_id)
+      }
+    }
+}
+
+spec fn came_from(visit: Visit, guest: Guest, id: InvitationId) -> Bool {
+  visit.host == :guest(guest) and visit.invitation == id
 }
 
 fn save(edit state: State, id: CallId, take visit: Visit) {

@@ -52,6 +52,12 @@ pub fn Invitation.after_use(self) -> Invitation? {
   Invitation { ..self, terms: Terms { ..@terms, uses: try Uses.of(@terms.uses - 1) } }
 }
 
+pub spec fn Invitations.row(self, id: InvitationId) -> Invitation? { @by_id.row(id) }
+
+pub spec fn Invitations.differ_only_at(self, other: Invitations, id: InvitationId) -> Bool {
+  @by_id.differs_only_at(other.by_id, id)
+}
+
 pub fn Invitations.get(self, id: InvitationId) -> Invitation? { @by_id.get(id) }
 
 pub fn Invitations.with_code(self, code_hash: Hash) -> (InvitationId, Invitation)? {
@@ -60,6 +66,10 @@ pub fn Invitations.with_code(self, code_hash: Hash) -> (InvitationId, Invitation
 
 // Returns a stay's live invitations, oldest first.
 pub fn Invitations.list(self, guest: Guest, now: Moment) -> List<(InvitationId, Invitation)> {
+  claim every listed in result {
+    @row(listed.0) == listed.1 and listed.1.guest == guest and now < listed.1.terms.until
+  }
+
   rows = @by_id.all_with_key(it => it.stay, stay_key(guest)).to_list()
   rows.filter(row => row.1.is_live(now)).sorted_by(row => row.1.position)
 }
@@ -71,6 +81,14 @@ pub fn Invitations.add(
   code_hash: Hash,
   now: Moment,
 ) -> InvitationId {
+  claim if terms.until <= now { fails Refusal.past } else { succeeds or fails Refusal.too_many }
+  claim if succeeds {
+    (old self).row(result) is none
+      and @row(result) is some(made)
+      and (made.guest, made.terms, made.code_hash) == (guest, terms, code_hash)
+      and @differ_only_at(old self, result)
+  }
+
   if terms.until <= now { fail Refusal.past }
   live = @list(guest, now)
   if live.size >= max_live_per_stay { fail Refusal.too_many }
@@ -96,6 +114,16 @@ pub fn Invitations.remove(edit self, guest: Guest, id: InvitationId, now: Moment
 
 // This makes their ends final, even if the clock is later set back.
 pub fn Invitations.remove_ended(edit self, stays: Stays, now: Moment) {
+  claim every id: InvitationId {
+    if (old self).row(id) is some(was)
+        and now < was.terms.until
+        and stays.is_staying(was.guest, now) {
+      @row(id) == was
+    } else {
+      @row(id) is none
+    }
+  }
+
   for (id, invitation) in @by_id.all().to_list() {
     if not invitation.is_live(now) or not stays.is_staying(invitation.guest, now) {
       @by_id.remove(id)

@@ -10,6 +10,7 @@ import server/config
 import server/listener
 import server/saved_state
 import ./admission
+import ./invitations { Invitations }
 import ./relay
 import ./sessions { Sessions }
 import ./stays { Stays }
@@ -21,10 +22,13 @@ import ./state { database }
 import ./talk
 import ./timers
 
-// The claims on these callers cover every way to issue a pass or to manage a stay.
+// The claims on these callers cover every way to issue a pass or an invitation, or to manage a
+// stay.
 claim never uses Visit.new except [admission.admit, admission.show_pass]
 claim never uses admission.admit except [relay.run]
 claim never uses admission.show_pass except [relay.run]
+claim never uses Invitations.add except [relay.run]
+claim never uses Invitations.spend_use except [admission.enter]
 claim never uses Stays.check_in except [relay.run]
 claim never uses Stays.check_out except [relay.run]
 claim never uses Stays.move_end except [relay.run]

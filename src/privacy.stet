@@ -47,8 +47,8 @@ pub spec fn is_in_a_call(state: State, session: SessionId) -> Bool {
 
 // ## A panel's own requests
 
-// The visitor is in a call that has been picked up, or showing a pass that's good. (A call that's
-// over has no row.)
+// The visitor is in a call that has been picked up, or showing a pass or an invitation that's good.
+// (A call that's over has no row.)
 spec fn has_reached_host(
   state: State,
   building: Building,
@@ -59,6 +59,7 @@ spec fn has_reached_host(
   match request {
     :say(id, _) | :hang_up(id) => state.calls.row(id)?.stage is some(:talking(_) | :over)
     :show_pass(code) => admission.is_good_pass(state, building, panel, secrets.hash(code), now)
+    :enter(code, _) => admission.is_good_invitation(state, secrets.hash(code), now)
     else => false
   }
 }
@@ -78,7 +79,7 @@ spec fn refusal_of(
     :say(id, _) | :hang_up(id) if state.calls.row(id)?.visitor != visitor => :no_such_call
     :say(_, _) => :not_answered
     :hang_up(_) => none
-    :show_pass(_) => :denied
+    :show_pass(_) | :enter(_, _) => :denied
     else => :not_allowed
   }
 }

@@ -155,3 +155,5 @@ pub fn listing(heading: Str, words: [Text]) -> Text {
 pub fn pass_listing(heading: Str, passes: [Pass]) -> Text {
   listing(heading, passes.map(pass => "{pass.door}={pass.code}"))
 }
+
+pub fn arrival_listing(visit: CallId, passes: [Pass]) -> Text { pass_listing("OK {visit}", passes) }

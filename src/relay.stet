@@ -1,8 +1,9 @@
 // What the relay does for a session. Nothing here waits. Each function edits a draft of the State,
 // which is dropped if the function fails.
-import ./admission { Admission }
+import ./admission { Admission, Arrival }
 import ./building { Building }
 import ./desk
+import ./invitations { InvitationId }
 import ./names { Name }
 import ./privacy { is_hidden }
 import ./protocol { Notice, Request }
@@ -71,6 +72,10 @@ pub fn run(
     identical(state.visits, old state.visits)
   }
 
+  claim if request is not :invite(_) | :withdraw(_) | :enter(_, _) {
+    identical(state.invitations, old state.invitations)
+  }
+
   // A device acts only in its own name, and on what it asked for.
   claim state.sessions.has_same_parties(old state.sessions)
   claim before switchboard.approve(_, _, approver, host, approval, _) {
@@ -101,6 +106,41 @@ pub fn run(
       and (old state).sessions.party_of(session) == party_of(visit.host)
       and state.visits.row(id) is none
       and state.visits.differs_only_at(old state.visits, id)
+  }
+
+  // A new invitation is its sender's, on their terms, with the newly drawn code that they're given.
+  claim if succeeds and request is :invite(terms) {
+    any secrets.generate() returned code {
+      any id: InvitationId {
+        (old state).invitations.row(id) is none
+          and state.invitations.row(id) is some(made)
+          and (old state).sessions.party_of(session) == :guest(made.guest)
+          and (made.terms, made.code_hash) == (terms, secrets.hash(code))
+          and state.invitations.differ_only_at(old state.invitations, id)
+          and result == "OK {id} {code}"
+      }
+    }
+  }
+
+  claim if succeeds and request is :enter(code, step_free) {
+    (old state).sessions.party_of(session) is some(:panel(panel)) and any arrival: Arrival {
+      admission.took_invitation(
+        old state,
+        state,
+        building,
+        panel,
+        secrets.hash(code),
+        step_free,
+        now,
+        arrival,
+      ) and result == protocol.arrival_listing(arrival.visit, arrival.passes)
+    }
+  }
+
+  claim if succeeds and request is :withdraw(id) {
+    (old state).sessions.party_of(session) is some(:guest(guest))
+      and admission.can_withdraw(old state, guest, id, now)
+      and admission.has_withdrawn(old state, state, guest, id)
   }
 
   // The one reply that unlocks a door is only given for a good pass, at that door's own panel.
@@ -203,7 +243,7 @@ fn run_for_panel(
     }
     :enter(code, step_free) => {
       arrival = admission.enter(edit state, building, panel, secrets.hash(code), step_free, now)
-      protocol.pass_listing("OK {arrival.visit}", arrival.passes)
+      protocol.arrival_listing(arrival.visit, arrival.passes)
     }
     else => fail Refusal.not_allowed
   }
