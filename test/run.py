@@ -49,6 +49,7 @@ class Device:
     def __init__(self, greeting):
         self.socket = socket.create_connection(("127.0.0.1", PORT), timeout=60)
         self.lines = self.socket.makefile("r")
+        self.greeting = greeting
         self.ask(greeting)
 
     def send(self, line):
@@ -60,7 +61,7 @@ class Device:
             first, *rest = self.lines.readline().split()
             if first == verb:
                 return rest
-            assert first in ("RING", "QUIET", "ANSWERED", "ENDED"), (verb, first, rest)
+            assert first in ("RING", "QUIET", "ANSWERED", "ENDED", "ARRIVED"), (verb, first, rest)
 
     def ask(self, line, reply="OK"):
         self.send(line)
@@ -115,6 +116,47 @@ def check_busy_tower():
     with ThreadPoolExecutor(len(WINGS)) as pool:
         list(pool.map(visit_whole_wing, WINGS))
     print(f"{len(APARTMENTS)} visits took {time.monotonic() - began:.1f} s")
+    return panels, guests
+
+
+def invite_to_the_limit(guest):
+    line = "INVITE 0000-01-01T00:00:00Z 9999-12-31T23:59:59Z 100 step-free"
+    invitations = [guest.ask(line) for _ in range(20)]
+    assert guest.ask(line, "ERR") == ["too_many"]
+    return invitations
+
+
+def enter_until_denied(panel, code):
+    """Returns the first pass of each visit."""
+    passes = []
+    while True:
+        panel.send(f"ENTER {code}")
+        reply = panel.lines.readline().split()
+        if reply == ["ERR", "denied"]:
+            return passes
+        assert reply[0] == "OK", reply
+        passes.append(reply[2].split("=")[1])
+
+
+def check_invitations(panels, guests, restart):
+    """Every stay has all the invitations that it may, and six panels race for one of them."""
+    with ThreadPoolExecutor(100) as pool:
+        invitations = dict(zip(guests, pool.map(invite_to_the_limit, guests.values())))
+    (used_id, code), *others = invitations["floor-49-w-9"]
+
+    racers = ["gate", "elevator"] + [f"to-floor-49-{side}" for side in "nesw"]
+    with ThreadPoolExecutor(len(racers)) as pool:
+        passes = list(pool.map(lambda name: enter_until_denied(panels[name], code), racers))
+    assert sum(map(len, passes)) == 100
+
+    restart()
+    guest = Device(guests["floor-49-w-9"].greeting)
+    assert [word.split("=")[0] for word in guest.ask("INVITES")] == [id for id, _ in others]
+    assert guest.ask(f"UNINVITE {used_id}") == []
+    for name, codes in zip(racers, passes):
+        panel = Device(panels[name].greeting)
+        assert panel.ask(f"ENTER {code}", "ERR") == ["denied"]
+        assert all(panel.ask(f"PASS {canceled}", "ERR") == ["denied"] for canceled in codes)
 
 
 def main():
@@ -127,9 +169,18 @@ def main():
     check_refuses_to_start(start(tower(), desk_token=token("gate")))
 
     server = start(tower())
+
+    def restart():
+        nonlocal server
+        server.kill()
+        server.wait(30)
+        server = start(tower())
+        assert server.stdout.readline().startswith(b"listening")
+
     try:
         assert server.stdout.readline().startswith(b"listening")
-        check_busy_tower()
+        panels, guests = check_busy_tower()
+        check_invitations(panels, guests, restart)
         server.terminate()
         assert server.wait(30) == 0
     finally:
