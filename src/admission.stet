@@ -459,7 +459,21 @@ pub fn remove_expired(edit state: State, now: Moment) {
     }
   }
 
-  for (id, visit) in state.visits.all().to_list() {
-    if visit.has_expired(now) { state.visits.remove(id) }
+  // This runs every second, so it doesn't make a list of all the rows.
+  var expired = List<CallId>()
+  for row in state.visits.all() {
+    invariant every id in expired {
+      state.visits.row(id) is some(visit) and visit.has_expired(now)
+    }
+
+    invariant every id: CallId {
+      if state.visits.row(id) is some(visit) and visit.has_expired(now) {
+        expired.has(id) or _rest.rows_left().has(id)
+      }
+    }
+
+    if row.value().has_expired(now) { expired.push(row.key()) }
   }
+
+  for id in expired { state.visits.remove(id) }
 }

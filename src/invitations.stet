@@ -124,10 +124,33 @@ pub fn Invitations.remove_ended(edit self, stays: Stays, now: Moment) {
     }
   }
 
-  for (id, invitation) in @by_id.all().to_list() {
-    if not invitation.is_live(now) or not stays.is_staying(invitation.guest, now) {
-      @by_id.remove(id)
+  // This runs every second, so it doesn't make a list of all the rows.
+  var ended = List<InvitationId>()
+  for row in @by_id.all() {
+    invariant every id in ended {
+      @by_id.row(id) is some(was) and not (was.is_live(now) and stays.is_staying(was.guest, now))
     }
+
+    invariant every id: InvitationId {
+      if @by_id.row(id) is some(was)
+          and not (was.is_live(now) and stays.is_staying(was.guest, now)) {
+        ended.has(id) or _rest.rows_left().has(id)
+      }
+    }
+
+    invitation = row.value()
+    if not invitation.is_live(now) or not stays.is_staying(invitation.guest, now) {
+      ended.push(row.key())
+    }
+  }
+
+  for done, id in ended {
+    invariant every i in 0..done { @row(ended[i]) is none }
+    invariant every other: InvitationId {
+      @row(other) == (old self).row(other) or (@row(other) is none and ended.has(other))
+    }
+
+    @by_id.remove(id)
   }
 }
 
