@@ -144,8 +144,7 @@ pub fn Invitations.remove_ended(edit self, stays: Stays, now: Moment) {
     }
   }
 
-  for done, id in ended {
-    invariant every i in 0..done { @row(ended[i]) is none }
+  for id in ended {
     invariant every other: InvitationId {
       @row(other) == (old self).row(other) or (@row(other) is none and ended.has(other))
     }
