@@ -1,8 +1,9 @@
 # Lobby intercom for short stays
 
 A relay that rings whoever is staying in an apartment today and, on their approval, opens only the
-doors along the visitor's way. Door panels, guests' handsets and the front desk connect to it over
-TCP. It has no encryption of its own, so run it on a private network or behind a TLS proxy.
+doors along the visitor's way. Guests can also invite people ahead of time. Door panels, guests'
+handsets and the front desk connect to it over TCP. It has no encryption of its own, so run it on a
+private network or behind a TLS proxy.
 
 ## Running it
 
@@ -12,7 +13,9 @@ TCP. It has no encryption of its own, so run it on a private network or behind a
     tmp/main --listen 127.0.0.1:7400 --building example/building.json --data data
 
 Each variable lists `name:token` pairs. In a real building, write 16 random bytes in hex for each.
-Stays, closures and passes are saved in the data folder. A restart drops the calls in progress.
+Stays, closures, invitations and passes are saved in the data folder. A restart drops the calls in
+progress. Data from before invitations opens as it is, but once one has been made, a build from
+before them won't start on it.
 
 To try it, open four connections, as with `nc 127.0.0.1 7400`. Use the values that you get in place
 of the words in angle brackets.
@@ -41,6 +44,14 @@ of the words in angle brackets.
     stairs > PASS <second>
     stairs < OPEN stairs
 
+An invitation lets someone in with no call.
+
+    guest  > INVITE 2020-01-01T00:00:00Z 2098-01-01T00:00:00Z 2
+    guest  < OK <invitation> <code>
+    gate   > ENTER <code>
+    gate   < OK <visit> gate=<first> stairs=<second>
+    guest  < ARRIVED <invitation> <visit> gate
+
 ## The building
 
 [example/building.json](example/building.json) shows a plan. An *area* is as far as someone can walk
@@ -66,10 +77,14 @@ refused request changes nothing, but after `ERR unavailable` it may or may not h
 |-|-|-|
 | panel | `CALL apartment [step-free]` | Rings the guest for 30 s, and then the desk for 30 s. `CALL desk` rings just the desk. Replies `OK id` |
 | panel | `PASS code` | Replies `OPEN door`, the only line that unlocks anything. If the way ahead has closed, it replies `DETOUR door=code …` with new passes, or `ERR no_route` |
+| panel | `ENTER code [step-free]` | Spends one use of an invitation, even during a call. Replies `OK visit door=code …` with the passes that its guest's approval would give, or `ERR no_route`. Any code that isn't good now gets `ERR denied` |
 | guest, desk | `ANSWER id` | Picks up, for at most 3 minutes |
 | guest, desk | `DECLINE id` | Stops the ringing, without telling the visitor |
 | guest, desk | `APPROVE id [step-free]` | Lets the visitor come to whoever approves, by the fewest doors, and ends the call. Replies `OK door …` |
-| guest, desk | `REVOKE id` | Cancels the unused passes from their own approval |
+| guest, desk | `REVOKE id` | Cancels the unused passes from their own approval, or of one visit from their invitation. It gives no use back |
+| guest | `INVITE from until uses [step-free]` | Makes an invitation for 1 to 100 visits, from `from` until just before `until`, while the stay lasts. Replies `OK id code`, and never gives the code again. A stay may have 20 that aren't withdrawn, used up or over |
+| guest | `INVITES` | Lists those, oldest first, as `OK id=from,until,left[,step-free] …` |
+| guest | `UNINVITE id` | Withdraws an invitation, and cancels the unused passes of its visits, even if it's used up or over |
 | either end | `SAY id text` | Passes the text to the other end |
 | either end | `HANGUP id` | Ends the call |
 | desk | `CHECKIN apartment time` | Starts a stay that ends at that RFC 3339 time. Replies `OK token`, for the guest's handsets |
@@ -85,6 +100,7 @@ Notices can arrive at any time, including just before a reply.
 |-|-|-|
 | guest, desk | `RING id panel dialed [step-free]` | Start ringing |
 | guest, desk | `QUIET id` | Stop ringing |
+| guest | `ARRIVED id visit panel` | Someone has used that invitation |
 | panel | `TRANSFERRED id`, `ANSWERED id` | The call has gone to the desk, or been picked up |
 | panel | `PASSES id door=code …` | Give these to the visitor, for example as QR codes. They have 3 minutes to reach each door |
 | either end | `HEAR id text`, `ENDED id` | The other end spoke, or the call is over |
@@ -95,13 +111,13 @@ The proofs are about the functions that carry out requests and act on time limit
 don't panic. They rely on the store's own guarantees. They stop short of the connection: that a line
 is parsed correctly, run for the right session at the right time, and answered with just what those
 functions return, is only tested. Times go by the machine's clock, so setting it back can make a
-stay or a pass last longer.
+stay, an invitation or a pass last longer.
 
 **Former guests**
 
 - Once a guest has checked out or their time is up, their handset can't sign in, can do nothing and
-  is handed no notice. Their visitors' passes are denied. A line that was already on its way to a
-  device isn't called back.
+  is handed no notice. Their invitations and their visitors' passes are denied. A line that was
+  already on its way to a device isn't called back.
 - No change to the store brings back a guest who has checked out, or extends a stay that has run
   out. That covers changes that are written later. It assumes that the relay made the saved data.
   A stay that has run out is safe from a clock that's set back once the timer has removed it.
@@ -120,9 +136,29 @@ stay or a pass last longer.
 - No door opens if it's closed, leads into a closed area, or has steps on a step-free visit.
 - A detour replaces all of a visit's passes with newly drawn ones, from that panel to the same goal.
 - Only its own host can revoke a visit, and that removes all of its passes. The timer removes just
-  the visits that have expired. No request but `APPROVE`, `PASS` and `REVOKE` touches a pass.
-- No change to the store begins a visit, except as it ends a call that this host had. None edits a
-  visit that has expired or whose host has left, or gives one another host or goal.
+  the visits that have expired. No request but `APPROVE`, `PASS`, `REVOKE`, `ENTER` and `UNINVITE`
+  touches a pass.
+- No change to the store begins a visit, except as it ends a call that this host had, or spends a
+  use of their invitation within its window. None edits a visit that has expired or whose host has
+  left, or gives one another host, goal or invitation.
+
+**Invitations**
+
+- `INVITE` saves one invitation, for its sender's stay and on the terms asked for, with the newly
+  drawn code that's in the reply. After that, no change to the store edits it except to take away a
+  use. No request but `INVITE`, `ENTER` and `UNINVITE` touches one.
+- `ENTER` is answered `OK` only for an invitation's code, within its window, while its guest is
+  still staying. That spends exactly one use, and the last use removes the invitation.
+- It begins one visit, with newly drawn passes for an open route from that panel to the guest's own
+  area. The route has no steps if either end asked for that. Those are the passes in the reply, and
+  all that's said of passes above holds for them. Nothing is queued for any device but that
+  apartment's handsets.
+- `admission.enter` denies every other code, whatever is closed, and no good one. When it refuses,
+  it changes nothing.
+- An `UNINVITE` that's answered `OK` has removed its sender's invitation and all of their visits
+  from it, and no others. `admission.withdraw` succeeds just when that invitation is live, or one of
+  those visits is under way.
+- The timer removes just the invitations that are over, or whose stay is.
 
 **Who may do what**
 
@@ -139,14 +175,16 @@ Take two states with the same calls, and the same notices waiting for a panel. T
 any way in who is staying, which handsets are connected, and who has declined.
 
 - Each request from that panel gets the same reply or refusal in both, given the same random call
-  id, and they go on looking the same. That leaves out a call that has been picked up, and a pass
-  that's good in either. So a pass whose host has left is denied like any other bad one.
+  id, and they go on looking the same. That leaves out a call that has been picked up, and a pass or
+  an invitation that's good in either. So one whose host has left is denied like any other bad one.
+  A good invitation shows that its stay goes on, even if it gets `ERR no_route`.
 - If the panel has one call, which hasn't been picked up, it's transferred or ended on the same tick
   in both, with the same notice.
-- A check-in, a checkout, a change of dates, a closure, a decline and a revocation queue nothing for
-  any panel, and change no call in a way that it can see. Nor does a handset that signs in, reads
-  its notices, or disconnects outside a call. But a call that a handset has picked up ends when a
-  checkout or a newer handset disconnects it, and the visitor sees that as a hang-up.
+- A check-in, a checkout, a change of dates, a closure, a decline, a revocation, and making, using
+  or withdrawing an invitation queue nothing for any panel, and change no call in a way that it can
+  see. Nor does a handset that signs in, reads its notices, or disconnects outside a call. But a call
+  that a handset has picked up ends when a checkout or a newer handset disconnects it, and the
+  visitor sees that as a hang-up.
 
 Each of those is about one step. Whole runs, with the desk answering and approving, are only tested.
 
@@ -161,8 +199,11 @@ Each of those is about one step. Whole runs, with the desk answering and approvi
 - That the panels are sent the same lines for an empty apartment as for one where nobody picks up,
   over whole runs with passes, closures and step-free calls. They aren't sent at quite the same
   speed. Someone with a panel's token can tell that handsets are ringing, by timing many calls.
-- That a rightful sign-in, check-in or approval is accepted, and that a route with the fewest doors
-  is found if any is.
+- That a rightful sign-in, check-in, approval or invitation is accepted, and that a route with the
+  fewest doors is found if any is.
+- The limit of 20 invitations, what `INVITES` replies, that the guest's handsets get `ARRIVED`, and
+  that a good invitation's reply doesn't show whether they're connected. A model of invitations is
+  compared with the relay over whole runs.
 - Reading the plan, making and checking tokens and codes, parsing, and that every notice that's due
   is sent, in order.
 - That a call ends when one of its ends is cut off, even if that device has stopped reading. If the
@@ -170,14 +211,17 @@ Each of those is about one step. Whole runs, with the desk answering and approvi
 - That a checkout, or a pass that was used, replaced or revoked, stays that way through a power
   failure. Checkouts and used passes are also tested through crashes, and approvals against a
   checkout that races them.
-- A tower of 2,000 handsets and 202 panels, on the built program (test/run.py).
+- That invitations, spent uses and withdrawals outlast crashes and power failures, that panels which
+  race for a use don't both get it, and arrivals against a withdrawal or a checkout that races them.
+- A tower of 2,000 handsets, 202 panels and 40,000 invitations, on the built program (test/run.py).
 
-**Assumed:** that nobody can guess a random 128-bit code or token, and that none is drawn twice.
+**Assumed:** that nobody can guess a random 128-bit code or token, and that no code, token or
+id is drawn twice.
 
 ## The code
 
 talk.stet runs each connection, and makes each request one change to the store, by way of
-relay.stet. switchboard.stet handles calls, admission.stet doors, and desk.stet the desk's commands.
-presence.stet ends a session when its connection closes, and timers.stet acts on time limits once a
-second. state.stet has the rules that every change to the store is held to, and privacy.stet is only
-proofs.
+relay.stet. switchboard.stet handles calls, admission.stet doors and arrivals, and desk.stet the
+desk's commands. invitations.stet keeps the invitations. presence.stet ends a session when its
+connection closes, and timers.stet acts on time limits once a second. state.stet has the rules that
+every change to the store is held to, and privacy.stet is only proofs.
