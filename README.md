@@ -61,7 +61,7 @@ to each floor, all on one panel. Names are 1 to 32 lower-case letters, digits or
 
 Two jobs are left to the operator:
 
-- **`CLOSE` a door whose panel is dead,** or has no token. Until then, visitors are still sent to it.
+- **`CLOSE` a door whose panel is dead,** or has no token. Until then, visitors are sent to it.
 - **`CLOSE` a place again after renaming it** in the plan. A closure goes by the old name, so the
   place is open until you do.
 
@@ -153,8 +153,8 @@ stay, an invitation or a pass last longer.
   area. The route has no steps if either end asked for that. Those are the passes in the reply, and
   all that's said of passes above holds for them. Nothing is queued for any device but that
   apartment's handsets.
-- `admission.enter` denies every other code, whatever is closed, and no good one. When it refuses,
-  it changes nothing.
+- Every other code gets `ERR denied`, whatever is closed, and no good one does. When
+  `admission.enter` refuses, it changes nothing.
 - An `UNINVITE` that's answered `OK` has removed its sender's invitation and all of their visits
   from it, and no others. `admission.withdraw` succeeds just when that invitation is live, or one of
   those visits is under way.
@@ -182,8 +182,8 @@ any way in who is staying, which handsets are connected, and who has declined.
   in both, with the same notice.
 - A check-in, a checkout, a change of dates, a closure, a decline, a revocation, and making, using
   or withdrawing an invitation queue nothing for any panel, and change no call in a way that it can
-  see. Nor does a handset that signs in, reads its notices, or disconnects outside a call. But a call
-  that a handset has picked up ends when a checkout or a newer handset disconnects it, and the
+  see. Nor does a handset that signs in, reads its notices, or disconnects outside a call. But a
+  call that a handset has picked up ends when a checkout or a newer handset disconnects it, and the
   visitor sees that as a hang-up.
 
 Each of those is about one step. Whole runs, with the desk answering and approving, are only tested.

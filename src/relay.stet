@@ -137,6 +137,13 @@ pub fn run(
     }
   }
 
+  // A panel's bad invitation is denied, whatever is closed, and no good one is.
+  claim if request is :enter(code, _)
+      and privacy.is_panel(old state, session)
+      and (old state).sessions.goodbye_of(session) is none {
+    (fails Refusal.denied) == not admission.is_good_invitation(old state, secrets.hash(code), now)
+  }
+
   claim if succeeds and request is :withdraw(id) {
     (old state).sessions.party_of(session) is some(:guest(guest))
       and admission.can_withdraw(old state, guest, id, now)
