@@ -129,7 +129,20 @@ fn outcome_of(
     }
   }
 
+  spec expected: Refusal? = if state.sessions.party_of(visitor) is some(:panel(panel))
+      and state.sessions.goodbye_of(visitor) is none
+      and not has_reached_host(state, building, panel, request, now) {
+    refusal_of(state, building, visitor, request)
+  } else {
+    none
+  }
+
   reply = relay.run(edit state, building, visitor, request, now) catch e {
+    // Without this step, the first claim needs the longer search.
+    prove if expected is some(refusal) { e is Refusal(reason) and reason == refusal } by {
+      cases request
+    }
+
     return match e {
       Refusal(reason) => :refused(reason)
       Goodbye(reason) => :dismissed(reason)
