@@ -1,11 +1,12 @@
 # Notes
 
 ## Open questions
-- **May `ERR no_route` show that an invitation is still good?** The ticket asks for that reply, and
-  also that a refusal tell nothing about whether the apartment is empty. Both are kept as far as
-  they can be: `ERR denied` is the same for a stay that's over as for a withdrawal, and no reply
-  shows whether anyone is at home. But whoever holds a good code learns from `ERR no_route`, as from
-  `OK`, that the stay goes on, and that spends nothing and sends no notice.
+- **What becomes of a visitor who is on their way when their host is moved?** The ticket doesn't
+  say. Their passes lead to an apartment that may be somebody else's by then, which rules 5 and 8
+  forbid, and canceling them would waste an invitation's use. So they get a detour to the new
+  apartment. Its doors show them that their host has moved, as those of an `ENTER` do.
+- **And of a call that's ringing?** The ticket only names new calls. It stays with the apartment
+  that was dialed, so the guest who was moved misses it, and the desk gets it as usual.
 
 ## Rules that must always hold
 1. Once I've checked out, or my stay has run out, I never get a call.
@@ -20,14 +21,21 @@
    often than I allowed, even if two panels show it at once or the relay crashes.
 9. Once I've withdrawn it, or my stay is over, neither it nor its passes ever open a door, even if I
    check in again.
-10. A refused invitation tells a visitor nothing about whether the apartment is empty.
+10. A refused invitation tells a visitor nothing about whether the apartment is empty, except that
+    a good one with no route gets `ERR no_route`. Whoever holds it may learn from this that the stay
+    goes on.
+11. A move never costs me my token, my invitations or any of my stay, and never gives me more time
+    or more uses.
+12. I'm in exactly one apartment during my stay, and it has no other guest, even if two desks act at
+    once or the relay crashes.
 
 ## Other rules
-- An apartment has one stay at a time, which starts at check-in. There are no advance bookings.
+- An apartment has one stay at a time, which starts at check-in or is moved there. There are no
+  advance bookings.
 - A stay that has run out can't be extended. That guest checks in again and gets a new token, and so
   does one who has lost theirs.
-- `CHECKOUT` and `UNTIL` name the apartment, so one that's repeated after the next guest has checked
-  in acts on that guest.
+- `CHECKOUT`, `UNTIL` and `MOVE` name the apartment, so one that's repeated after the next guest has
+  come acts on that guest.
 - Up to 8 handsets share a stay's token, and up to 32 desks can be signed in. They ring together,
   the first to answer gets the call, and one that declines does so for all.
 - One more than that, or a second connection from a panel, replaces the oldest.
@@ -69,3 +77,16 @@
 - `ARRIVED` isn't kept for a handset that connects later.
 - "Oldest" is the order in which they were made, whatever the clock said.
 - `uses` is written in digits alone. A malformed request gets `ERR bad_arguments` whoever sends it.
+
+### Moves
+- `MOVE` is refused with the first of these that applies: `bad_arguments`, `not_allowed`,
+  `no_such_apartment` (for `to` alone), `vacant`, `occupied`. Closures don't stop it.
+- `MOVED` goes to that stay's connected handsets alone, and isn't kept for one that connects later.
+- After `MOVED`, the handsets get `QUIET` for each call that's ringing the old apartment, and `RING`
+  for each that's ringing the new one. The visitors notice nothing.
+- A call that the guest has picked up goes on, and their approval leads to the new apartment.
+- While a guest is in another apartment than when a visit began, that visit leads to where they are,
+  by the plan of that moment. Unless its passes end there anyway, the next one that's shown gets a
+  detour, or `ERR no_route`. That spends no use, and the guest can still revoke the visit.
+- A visitor who is already outside the new apartment gets a `DETOUR` with no passes, and their visit
+  is over.
