@@ -83,7 +83,7 @@ pub fn enter(
   avoids_steps = step_free or invitation.terms.step_free
   passes = admit(edit state, building, visit, panel, host, avoids_steps, id, now)
   state.invitations.spend_use(id)
-  state.sessions.tell_line(host.line(), :arrived(id, visit, panel))
+  state.sessions.tell_party(host.party(), :arrived(id, visit, panel))
   Arrival { visit, passes }
 }
 
@@ -101,7 +101,7 @@ spec fn is_open_for(invitation: Invitation, code_hash: Hash, now: Moment) -> Boo
 }
 
 // The code was good for one invitation, which has lost one use. One new visit leads from this panel
-// to that guest, without steps if either asked for that. No other line is told anything.
+// to that guest, without steps if either asked for that. Nobody else is told anything.
 pub spec fn took_invitation(
   before: State,
   after: State,
@@ -133,7 +133,7 @@ pub spec fn took_invitation(
       )
       and after.visits.differs_only_at(before.visits, arrival.visit)
       and every session: SessionId {
-        before.sessions.party_of(session)?.line() == :apartment(invitation.guest.apartment)
+        before.sessions.party_of(session) == :guest(invitation.guest)
           or after.sessions.agrees_on(before.sessions, session)
       }
   }

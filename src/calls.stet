@@ -2,7 +2,7 @@
 // one to an empty apartment goes exactly as one that nobody picks up.
 import ./names { Name }
 import ./refusal { Refusal }
-import ./sessions { Line, SessionId }
+import ./sessions { SessionId }
 import ./timing
 
 const ring_time = 30s
@@ -13,10 +13,10 @@ pub type CallId = Text
 
 pub type Callee = apartment(Name) | desk
 
-pub fn Callee.line(self) -> Line {
+pub fn Callee.key(self) -> Text {
   match self {
-    :apartment(name) => :apartment(name)
-    :desk => :desk
+    :apartment(name) => "apartment {name}"
+    :desk => "desk"
   }
 }
 
@@ -57,8 +57,8 @@ pub fn Call.progress(self) -> Progress {
   }
 }
 
-pub fn Call.ringing_line(self) -> Line? {
-  if @stage is :ringing { @callee.line() } else { none }
+pub fn Call.ringing_at(self) -> Callee? {
+  if @stage is :ringing { @callee } else { none }
 }
 
 pub fn Call.participants(self) -> List<SessionId> {
@@ -72,36 +72,36 @@ pub fn Call.other_end(self, session: SessionId) -> SessionId {
   if session == answerer { @visitor } else { answerer }
 }
 
-pub fn Call.answer(edit self, session: SessionId, line: Line, now: Moment) {
+// `at` is where the device is, here and below.
+pub fn Call.answer(edit self, session: SessionId, at: Callee, now: Moment) {
   // Only a device that's ringing can answer, and only the first to try.
-  claim succeeds == (old @stage is :ringing and line == @callee.line())
+  claim succeeds == (old @stage is :ringing and at == @callee)
   claim if succeeds { @stage == :talking(session) }
 
-  if @ringing_line() != line { fail Refusal.no_such_call }
+  if @ringing_at() != at { fail Refusal.no_such_call }
   @stage = :talking(session)
   @since = now
 }
 
 // Stops the ringing, but leaves the call to time out.
-pub fn Call.decline(edit self, line: Line) {
+pub fn Call.decline(edit self, at: Callee) {
   // The visitor sees no change, and the call times out just when it would have.
   claim @progress() == (old self).progress()
   claim every now: Moment { @is_overdue(now) == (old self).is_overdue(now) }
 
-  if @ringing_line() != line { fail Refusal.no_such_call }
+  if @ringing_at() != at { fail Refusal.no_such_call }
   @stage = :declined
 }
 
 // Ends the call with a yes. The host may ask for a step-free route on the visitor's behalf.
-pub fn Call.approve(edit self, session: SessionId, line: Line, step_free: Bool) {
+pub fn Call.approve(edit self, session: SessionId, at: Callee, step_free: Bool) {
   // Only a device that's ringing, or the one that answered, can approve.
-  claim succeeds
-    == ((old @stage is :ringing and line == @callee.line()) or old @stage == :talking(session))
+  claim succeeds == ((old @stage is :ringing and at == @callee) or old @stage == :talking(session))
   claim if succeeds {
     @stage is :over and @dial.step_free == (old @dial.step_free or step_free)
   }
 
-  if @ringing_line() != line and @stage != :talking(session) { fail Refusal.no_such_call }
+  if @ringing_at() != at and @stage != :talking(session) { fail Refusal.no_such_call }
   if step_free { @dial.step_free = true }
   @end()
 }
@@ -117,7 +117,7 @@ pub fn Call.is_overdue(self, now: Moment) -> Bool {
 pub fn Call.time_out(edit self, now: Moment) {
   // That goes by what the visitor has seen, so it's the same for a call that was declined.
   claim if (old self).progress() is :calling and @dial.callee is :apartment(_) {
-    @progress() is :transferred and @ringing_line() == :desk and @since == now
+    @progress() is :transferred and @ringing_at() == :desk and @since == now
   }
 
   if @callee is :apartment(_) and @stage is :ringing | :declined {

@@ -24,11 +24,16 @@ pub fn join(edit state: State, session: SessionId, party: Party, now: Moment) ->
   claim if party is not :panel(_) { is_hidden(old state, state) }
 
   state.sessions.open(session, party, now)
-  switchboard.ring_newcomer(edit state, session, party.line())
   match state.identify(session, now) {
     :panel(name) => "OK {name}"
-    :guest(guest) => "OK {guest.apartment}"
-    :desk => "OK desk"
+    :guest(guest) => {
+      switchboard.ring_newcomer(edit state, session, :apartment(guest.apartment))
+      "OK {guest.apartment}"
+    }
+    :desk => {
+      switchboard.ring_newcomer(edit state, session, :desk)
+      "OK desk"
+    }
   }
 }
 
@@ -294,8 +299,8 @@ fn run_for_host(
   claim if succeeds { not result.starts_with("OPEN") }
 
   match request {
-    :answer(id) => switchboard.answer(edit state, session, host.line(), id, now)
-    :decline(id) => switchboard.decline(edit state, host.line(), id)
+    :answer(id) => switchboard.answer(edit state, session, host, id, now)
+    :decline(id) => switchboard.decline(edit state, host, id)
     :revoke(id) => admission.revoke(edit state, host, id)
     :approve(approval) => {
       doors = switchboard.approve(edit state, building, session, host, approval, now)

@@ -9,44 +9,34 @@ const max_unread_notices = 4_096
 
 pub type SessionId = distinct Int
 
-// Who is at the other end of a connection.
+// Who is at the other end of a connection. A party may have several, as a guest has handsets.
 pub type Party = panel(Name) | guest(Guest) | desk
 
-// The devices that ring together, as the handsets of one apartment do.
-pub type Line = panel(Name) | apartment(Name) | desk
+table max_sessions(party: Party) -> Int {
+  :panel(_) => 1
+  :guest(_) => 8
+  :desk     => 32
+}
 
-pub fn Party.line(self) -> Line {
+fn Party.key(self) -> (Text, Int) {
   match self {
-    :panel(name) => :panel(name)
-    :guest(guest) => :apartment(guest.apartment)
-    :desk => :desk
+    :panel(name) => ("panel {name}", 0)
+    :guest(guest) => ("guest {guest.apartment}", guest.stay_number)
+    :desk => ("desk", 0)
   }
 }
 
-table max_sessions(line: Line) -> Int {
-  :panel(_)     => 1
-  :apartment(_) => 8
-  :desk         => 32
-}
-
-pub fn Line.key(self) -> Text {
-  match self {
-    :panel(name) => "panel {name}"
-    :apartment(name) => "apartment {name}"
-    :desk => "desk"
-  }
-}
-
-proof fn keys_differ(a: Line, b: Line) { claim a == b or a.key() != b.key() }
+proof fn keys_differ(a: Party, b: Party) { claim a == b or a.key() != b.key() }
 
 // A session with a `goodbye` is over, and is only waiting for its connection to close.
 data Session { party: Party, since: Moment, goodbye: Goodbye? = none }
 
-data SessionIndexes { line: store.Index<(Text, Moment)> }
+data SessionIndexes { party: store.Index<(Text, Int, Moment)> }
 
 SessionIndexes is store.Indexes<SessionId, Session> {
   fn add_keys(edit self, _id: SessionId, session: Session) {
-    if session.goodbye is none { @line.add((session.party.line().key(), session.since)) }
+    (name, number) = session.party.key()
+    if session.goodbye is none { @party.add((name, number, session.since)) }
   }
 }
 
@@ -60,21 +50,21 @@ pub Sessions is store.Tables
 pub fn Sessions.new() -> Sessions { Sessions {} }
 
 // The oldest comes first.
-fn Sessions.on_line(self, line: Line) -> List<SessionId> {
-  claim every id in result { @party_of(id)?.line() == line }
+fn Sessions.held_by(self, party: Party) -> List<SessionId> {
+  claim every id in result { @party_of(id) == party }
 
-  prove every other: Line { other == line or other.key() != line.key() } by {
-    keys_differ(other, line)
+  prove every other: Party { other == party or other.key() != party.key() } by {
+    keys_differ(other, party)
   }
 
-  @by_id.all_by(it => it.line).under(line.key()).keys()
+  @by_id.all_by(it => it.party).under(party.key()).keys()
 }
 
-// A full line loses its oldest session, so a device that reconnects isn't kept out by its own dead
-// connection.
+// A party at its limit loses its oldest session, so a device that reconnects isn't kept out by its
+// own dead connection.
 pub fn Sessions.open(edit self, id: SessionId, party: Party, now: Moment) {
-  others = @on_line(party.line())
-  if others.size >= max_sessions(party.line()) { @dismiss(others[0], :replaced) }
+  others = @held_by(party)
+  if others.size >= max_sessions(party) { @dismiss(others[0], :replaced) }
   @by_id.insert(id, Session { party, since: now })
 }
 
@@ -150,15 +140,13 @@ pub fn Sessions.tell(edit self, id: SessionId, notice: Notice) {
   @unread.insert((id, position), notice)
 }
 
-pub fn Sessions.tell_line(edit self, line: Line, notice: Notice) {
+pub fn Sessions.tell_party(edit self, party: Party, notice: Notice) {
   claim @has_same_parties(old self)
 
-  // No device on another line hears it.
-  claim every id: SessionId {
-    (old self).party_of(id)?.line() == line or @agrees_on(old self, id)
-  }
+  // Nobody else's device hears it.
+  claim every id: SessionId { (old self).party_of(id) == party or @agrees_on(old self, id) }
 
-  for id in @on_line(line) { @tell(id, notice) }
+  for id in @held_by(party) { @tell(id, notice) }
 }
 
 pub fn Sessions.unread_count(self, id: SessionId) -> Int { @unread.count_under(id) }

@@ -1,7 +1,7 @@
 import ./helpers
 import ./state { State }
 
-test "an apartment's ninth handset replaces its oldest" {
+test "a stay's ninth handset replaces its oldest" {
   var sessions = Sessions()
   party = Party.guest(Guest { apartment: "201", stay_number: 1 })
   for age in reverse 0..9 {
@@ -16,14 +16,14 @@ test "a session that never reads is ended, and leaves nothing behind" {
   var sessions = Sessions()
   id = SessionId(1)
   sessions.open(id, :desk, Moment.epoch())
-  for _ in 0..=max_unread_notices { sessions.tell_line(:desk, :quiet("call")) }
+  for _ in 0..=max_unread_notices { sessions.tell_party(:desk, :quiet("call")) }
   expect sessions.signed_in_as(id) fails :too_slow
 
   sessions.close(id)
   expect sessions.unread.size() == 0 and sessions.by_id.size() == 0
 }
 
-expect Line.panel("101").key() != Line.apartment("101").key()
+expect Party.panel("101").key() != Party.guest(Guest { apartment: "101", stay_number: 0 }).key()
 
 test "the store refuses to hand a session to someone else" {
   var before = State {}

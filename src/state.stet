@@ -1,7 +1,7 @@
 // The state that all connections share.
 import server/saved_state
 import server/store
-import ./calls { Call, CallId }
+import ./calls { Call, CallId, Callee }
 import ./invitations { InvitationId, Invitations }
 import ./names { Name }
 import ./refusal { Goodbye }
@@ -10,7 +10,7 @@ import ./sessions { Party, SessionId, Sessions }
 import ./stays { Stays }
 import ./visits { Host, Visit }
 
-pub data CallIndexes { participant: store.Index<SessionId>, ringing_line: store.Index<Text> }
+pub data CallIndexes { participant: store.Index<SessionId>, ringing_at: store.Index<Text> }
 
 pub CallIndexes is store.Indexes<CallId, Call> {
   fn add_keys(edit self, _id: CallId, call: Call) {
@@ -20,7 +20,7 @@ pub CallIndexes is store.Indexes<CallId, Call> {
     }
 
     for session in call.participants() { @participant.add(session) }
-    if call.ringing_line() is some(line) { @ringing_line.add(line.key()) }
+    if call.ringing_at() is some(callee) { @ringing_at.add(callee.key()) }
   }
 }
 
@@ -111,8 +111,8 @@ fn begins_only_allowed_visits(before: State, after: State, now: Moment) -> Bool 
 fn ends_call(before: State, after: State, id: CallId, host: Host) -> Bool {
   call = before.calls.get(id) else return false
   was_asked = match call.stage {
-    :ringing => call.callee.line() == host.line()
-    :talking(answerer) => before.sessions.party_of(answerer)?.line() == host.line()
+    :ringing => before.party_at(call.callee) == host.party()
+    :talking(answerer) => before.sessions.party_of(answerer) == host.party()
     :declined | :over => false
   }
 
@@ -149,6 +149,22 @@ fn uses_or_replaces_passes(before: State, after: State) -> Bool {
 
 fn State.can_host(self, host: Host, now: Moment) -> Bool {
   if host is :guest(guest) { @stays.is_staying(guest, now) } else { true }
+}
+
+// Returns whose devices a call rings, which is nobody's in an empty apartment.
+pub fn State.party_at(self, callee: Callee) -> Party? {
+  match callee {
+    :apartment(name) => :guest(try @stays.guest_in(name))
+    :desk => :desk
+  }
+}
+
+// Returns where a host takes calls.
+pub fn State.place_of(self, host: Host) -> Callee {
+  match host {
+    :guest(guest) => :apartment(guest.apartment)
+    :desk => :desk
+  }
 }
 
 pub proof fn new_state_is_numbered() { claim State {}.stays.is_numbered() }

@@ -78,6 +78,11 @@ pub fn Stays.is_staying(self, guest: Guest, now: Moment) -> Bool {
   @current(guest.apartment, now)?.number == guest.stay_number
 }
 
+// Returns the guest that an apartment has, even if their time is up.
+pub fn Stays.guest_in(self, apartment: Name) -> Guest? {
+  Guest { apartment, stay_number: (try @by_apartment.get(apartment)).number }
+}
+
 pub fn Stays.holder_of(self, token_hash: Hash) -> Guest? {
   claim if result is some(guest) {
     @by_apartment.row(guest.apartment) is some(stay)

@@ -1,13 +1,13 @@
 // Keeps the calls that are in progress, and tells each device what has happened to them.
 import ./admission
 import ./building { Building }
-import ./calls { Call, CallId, Dial, Progress }
+import ./calls { Call, CallId, Callee, Dial, Progress }
 import ./names { Name }
 import ./privacy
 import ./protocol { Approval, Notice, Speech }
 import ./refusal { Refusal }
 import ./secrets
-import ./sessions { Line, SessionId, Sessions }
+import ./sessions { SessionId, Sessions }
 import ./state { State }
 import ./visits { Host }
 
@@ -34,20 +34,20 @@ pub fn place_call(
 
   id = secrets.new_id()
   call = Call(visitor, panel, dial, now)
-  state.sessions.tell_line(dial.callee.line(), ring_notice(id, call))
+  tell_callee(edit state, dial.callee, ring_notice(id, call))
   state.calls.insert(id, call)
   id
 }
 
-pub fn answer(edit state: State, session: SessionId, line: Line, id: CallId, now: Moment) {
+pub fn answer(edit state: State, session: SessionId, host: Host, id: CallId, now: Moment) {
   var call = find_call(state, id)
-  call.answer(session, line, now)
+  call.answer(session, state.place_of(host), now)
   publish(edit state, id, call)
 }
 
-pub fn decline(edit state: State, line: Line, id: CallId) {
+pub fn decline(edit state: State, host: Host, id: CallId) {
   var call = find_call(state, id)
-  call.decline(line)
+  call.decline(state.place_of(host))
   publish(edit state, id, call)
 }
 
@@ -91,7 +91,7 @@ pub fn approve(
 
   id = approval.id
   var call = find_call(state, id)
-  call.approve(session, host.line(), approval.step_free)
+  call.approve(session, state.place_of(host), approval.step_free)
   passes =
     admission.admit(edit state, building, id, call.panel, host, call.dial.step_free, none, now)
   state.sessions.tell(call.visitor, :passes(id, passes))
@@ -124,12 +124,12 @@ pub fn hang_up_all(edit state: State, session: SessionId) {
   }
 }
 
-// Rings a device that has just signed in, for the calls that are already waiting on its line.
-pub fn ring_newcomer(edit state: State, session: SessionId, line: Line) {
+// Rings a device that has just signed in, for the calls that are already waiting where it is.
+pub fn ring_newcomer(edit state: State, session: SessionId, at: Callee) {
   claim identical(state, State { ..old state, sessions: state.sessions })
   claim state.sessions.party_of(session) == (old state).sessions.party_of(session)
 
-  for (id, call) in state.calls.all_with_key(it => it.ringing_line, line.key()).to_list() {
+  for (id, call) in state.calls.all_with_key(it => it.ringing_at, at.key()).to_list() {
     state.sessions.tell(session, ring_notice(id, call))
   }
 }
@@ -238,12 +238,16 @@ fn publish(edit state: State, id: CallId, take after: Call) {
     }
   }
 
-  if after.ringing_line() != before.ringing_line() {
-    if before.ringing_line() is some(line) { state.sessions.tell_line(line, :quiet(id)) }
-    if after.ringing_line() is some(line) { state.sessions.tell_line(line, ring_notice(id, after)) }
+  if after.ringing_at() != before.ringing_at() {
+    if before.ringing_at() is some(at) { tell_callee(edit state, at, :quiet(id)) }
+    if after.ringing_at() is some(at) { tell_callee(edit state, at, ring_notice(id, after)) }
   }
 
   if after.stage is :over { state.calls.remove(id) } else { state.calls.put(id, after) }
+}
+
+fn tell_callee(edit state: State, callee: Callee, notice: Notice) {
+  if state.party_at(callee) is some(party) { state.sessions.tell_party(party, notice) }
 }
 
 fn ring_notice(id: CallId, call: Call) -> Notice { :ring(id, call.panel, call.dial) }

@@ -5,7 +5,7 @@ import ./invitations { InvitationId }
 import ./names { Name }
 import ./routes { Goal }
 import ./secrets { Hash }
-import ./sessions { Line }
+import ./sessions { Party }
 import ./stays { Guest }
 import ./timing
 
@@ -15,9 +15,9 @@ const pass_time = 3m
 // Who approved a visit, or gave out its invitation.
 pub type Host = guest(Guest) | desk
 
-pub fn Host.line(self) -> Line {
+pub fn Host.party(self) -> Party {
   match self {
-    :guest(guest) => :apartment(guest.apartment)
+    :guest(guest) => :guest(guest)
     :desk => :desk
   }
 }
