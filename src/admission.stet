@@ -25,7 +25,7 @@ pub fn admit(
   // The passes lead from the visitor's panel to the host, and the visit has just those.
   claim if succeeds {
     building.area_of_panel(panel) is some(start)
-      and goal_of(building, host, step_free) is some(goal)
+      and goal_of(state, building, host, step_free) is some(goal)
       and is_way(doors_of(result), building, state.closed(), start, goal)
       and is_saved(state.visits.row(id), host, goal, invitation, result, now)
   }
@@ -40,7 +40,8 @@ pub fn admit(
 
   // An invitation can outlast the plan that had its apartment.
   area = match host {
-    :guest(guest) => building.area_of_apartment(guest.apartment) else fail Refusal.no_route
+    :guest(guest) =>
+      building.area_of_apartment(state.apartment_of(guest)) else fail Refusal.no_route
     :desk => building.front_desk
   }
 
@@ -119,8 +120,12 @@ pub spec fn took_invitation(
       and has_lost_use(invitation, after.invitations.row(id))
       and after.invitations.differ_only_at(before.invitations, id)
       and building.area_of_panel(panel) is some(start)
-      and goal_of(building, :guest(invitation.guest), step_free or invitation.terms.step_free)
-        is some(goal)
+      and goal_of(
+        before,
+        building,
+        :guest(invitation.guest),
+        step_free or invitation.terms.step_free,
+      ) is some(goal)
       and is_way(doors_of(arrival.passes), building, before.closed(), start, goal)
       and before.visits.row(arrival.visit) is none
       and is_saved(
@@ -146,10 +151,13 @@ spec fn has_lost_use(before: Invitation, after: Invitation?) -> Bool {
     and left == Invitation { ..before, terms: Terms { ..before.terms, uses: left.terms.uses } }
 }
 
-// A visitor goes to their host's own area.
-pub spec fn goal_of(building: Building, host: Host, step_free: Bool) -> Goal? {
+// A visitor goes to their host's own area, which for a guest is where they are now.
+pub spec fn goal_of(state: State, building: Building, host: Host, step_free: Bool) -> Goal? {
   match host {
-    :guest(guest) => Goal { area: try building.area_of_apartment(guest.apartment), step_free }
+    :guest(guest) => Goal {
+      area: try building.area_of_apartment(try state.stays.apartment_of(guest)),
+      step_free,
+    }
     :desk => Goal { area: building.front_desk, step_free }
   }
 }

@@ -26,11 +26,9 @@ data InvitationIndexes { code_hash: store.Index<Hash>, stay: store.Index<(Name, 
 InvitationIndexes is store.Indexes<InvitationId, Invitation> {
   fn add_keys(edit self, _id: InvitationId, invitation: Invitation) {
     @code_hash.add_unique(invitation.code_hash)
-    @stay.add(stay_key(invitation.guest))
+    @stay.add(invitation.guest.key())
   }
 }
-
-fn stay_key(guest: Guest) -> (Name, Int) { (guest.apartment, guest.stay_number) }
 
 pub type Invitations {
   by_id: store.Table<InvitationId, Invitation, store.InMemory, InvitationIndexes> = store.Table(),
@@ -70,7 +68,7 @@ pub fn Invitations.list(self, guest: Guest, now: Moment) -> List<(InvitationId, 
     @row(listed.0) == listed.1 and listed.1.guest == guest and now < listed.1.terms.until
   }
 
-  rows = @by_id.all_with_key(it => it.stay, stay_key(guest)).to_list()
+  rows = @by_id.all_with_key(it => it.stay, guest.key()).to_list()
   rows.filter(row => row.1.is_live(now)).sorted_by(row => row.1.position)
 }
 

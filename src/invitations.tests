@@ -343,7 +343,7 @@ test "the store lets an invitation be made only during its stay, and then only l
     each(
       Invitation { ..was, terms: Terms { ..was.terms, uses: 6 } },
       Invitation { ..used, terms: Terms { ..used.terms, until: used.terms.until + 1s } },
-      Invitation { ..used, guest: Guest { apartment: "203", stay_number: 1 } },
+      Invitation { ..used, guest: Guest { first_apartment: "203", stay_number: 1 } },
       Invitation { ..used, code_hash: secrets.hash("another") },
     ),
   )

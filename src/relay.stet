@@ -27,8 +27,9 @@ pub fn join(edit state: State, session: SessionId, party: Party, now: Moment) ->
   match state.identify(session, now) {
     :panel(name) => "OK {name}"
     :guest(guest) => {
-      switchboard.ring_newcomer(edit state, session, :apartment(guest.apartment))
-      "OK {guest.apartment}"
+      apartment = state.apartment_of(guest)
+      switchboard.ring_newcomer(edit state, session, :apartment(apartment))
+      "OK {apartment}"
     }
     :desk => {
       switchboard.ring_newcomer(edit state, session, :desk)
@@ -95,7 +96,7 @@ pub fn run(
     (old state).calls.row(id) is some(call)
       and call.stage is :ringing
       and match ((old state).sessions.party_of(session), call.callee) {
-        (some(:guest(guest)), :apartment(name)) => guest.apartment == name
+        (some(:guest(guest)), :apartment(name)) => (old state).stays.guest_in(name) == guest
         (some(:desk), :desk) => true
         else => false
       }
@@ -176,14 +177,16 @@ pub fn run(
   // What the desk is told has been done, has been.
   claim if succeeds and request is :manage(:check_out(apartment)) {
     every guest: Guest, time: Moment {
-      guest.apartment != apartment or not state.stays.is_staying(guest, time)
+      (old state).stays.apartment_of(guest) != apartment or not state.stays.is_staying(guest, time)
     }
   }
 
   claim if succeeds
       and request is :manage(:check_in(apartment, until) | :move_end(apartment, until)) {
     every guest: Guest, time: Moment {
-      if guest.apartment == apartment and state.stays.is_staying(guest, time) { time < until }
+      if state.stays.apartment_of(guest) == apartment and state.stays.is_staying(guest, time) {
+        time < until
+      }
     }
   }
 

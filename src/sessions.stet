@@ -21,7 +21,7 @@ table max_sessions(party: Party) -> Int {
 fn Party.key(self) -> (Text, Int) {
   match self {
     :panel(name) => ("panel {name}", 0)
-    :guest(guest) => ("guest {guest.apartment}", guest.stay_number)
+    :guest(guest) => ("guest {guest.first_apartment}", guest.stay_number)
     :desk => ("desk", 0)
   }
 }

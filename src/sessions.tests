@@ -3,7 +3,7 @@ import ./state { State }
 
 test "a stay's ninth handset replaces its oldest" {
   var sessions = Sessions()
-  party = Party.guest(Guest { apartment: "201", stay_number: 1 })
+  party = Party.guest(Guest { first_apartment: "201", stay_number: 1 })
   for age in reverse 0..9 {
     sessions.open(SessionId(age), party, Moment.epoch() - 1s * age)
   }
@@ -23,7 +23,8 @@ test "a session that never reads is ended, and leaves nothing behind" {
   expect sessions.unread.size() == 0 and sessions.by_id.size() == 0
 }
 
-expect Party.panel("101").key() != Party.guest(Guest { apartment: "101", stay_number: 0 }).key()
+expect Party.panel("101").key()
+  != Party.guest(Guest { first_apartment: "101", stay_number: 0 }).key()
 
 test "the store refuses to hand a session to someone else" {
   var before = State {}

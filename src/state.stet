@@ -7,7 +7,7 @@ import ./names { Name }
 import ./refusal { Goodbye }
 import ./secrets { Hash }
 import ./sessions { Party, SessionId, Sessions }
-import ./stays { Stays }
+import ./stays { Guest, Stays }
 import ./visits { Host, Visit }
 
 pub data CallIndexes { participant: store.Index<SessionId>, ringing_at: store.Index<Text> }
@@ -159,10 +159,15 @@ pub fn State.party_at(self, callee: Callee) -> Party? {
   }
 }
 
+// Returns where a guest is now. They have to be staying.
+pub fn State.apartment_of(self, guest: Guest) -> Name {
+  @stays.apartment_of(guest) else panic("a guest who is staying has an apartment")
+}
+
 // Returns where a host takes calls.
 pub fn State.place_of(self, host: Host) -> Callee {
   match host {
-    :guest(guest) => :apartment(guest.apartment)
+    :guest(guest) => :apartment(@apartment_of(guest))
     :desk => :desk
   }
 }

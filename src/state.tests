@@ -6,7 +6,7 @@ import ./routes { Goal }
 import ./stays { Guest }
 import ./visits { Pass }
 
-const ann = Host.guest(Guest { apartment: "201", stay_number: 1 })
+const ann = Host.guest(Guest { first_apartment: "201", stay_number: 1 })
 
 // Ann is staying in 201, and the gate is ringing her.
 fn ringing_ann() -> (Bench, CallId) {

@@ -4,16 +4,34 @@ import ./names { Name }
 import ./refusal { Refusal }
 import ./secrets { Hash }
 
-// The holder of one stay. An apartment's stays are numbered, so its next guest is never taken for
-// its last.
-pub data Guest { apartment: Name, stay_number: Int }
+// The holder of one stay. The stays that begin in an apartment are numbered, so its next guest is
+// never taken for its last. `Stays.apartment_of` says where a guest is now.
+pub data Guest { first_apartment: Name, stay_number: Int }
 
-data Stay { number: Int, token_hash: Hash, until: Moment }
+pub Guest is store.Row { first_apartment as "apartment" }
 
-data StayIndexes { token_hash: store.Index<Hash> }
+pub fn Guest.key(self) -> (Name, Int) { (@first_apartment, @stay_number) }
+
+data Stay {
+  number: Int,
+  token_hash: Hash,
+  until: Moment,
+  first_apartment: Name? = none,  // This is none until the guest is moved.
+}
+
+// Returns the holder of this stay, which is in `apartment`.
+fn Stay.guest(self, apartment: Name) -> Guest {
+  Guest { first_apartment: @first_apartment else apartment, stay_number: @number }
+}
+
+// A row has one guest, and a guest has one row, since their key is unique.
+data StayIndexes { token_hash: store.Index<Hash>, guest: store.Index<(Name, Int)> }
 
 StayIndexes is store.Indexes<Name, Stay> {
-  fn add_keys(edit self, _apartment: Name, stay: Stay) { @token_hash.add_unique(stay.token_hash) }
+  fn add_keys(edit self, apartment: Name, stay: Stay) {
+    @token_hash.add_unique(stay.token_hash)
+    @guest.add_unique(stay.guest(apartment).key())
+  }
 }
 
 pub type Stays {
@@ -34,14 +52,16 @@ pub fn Stays.new() -> Stays {
 fn Stays.last_number(self, apartment: Name) -> Int { @last_numbers.get(apartment) else 0 }
 
 pub spec fn Stays.has_left(self, guest: Guest) -> Bool {
-  guest.stay_number <= @last_number(guest.apartment)
-    and @by_apartment.row(guest.apartment)?.number != guest.stay_number
+  guest.stay_number <= @last_number(guest.first_apartment)
+    and every apartment: Name { @guest_in(apartment) != guest }
 }
 
 // No stay has a number that's yet to be given out.
 pub spec fn Stays.is_numbered(self) -> Bool {
   every apartment: Name {
-    if @by_apartment.row(apartment) is some(stay) { stay.number <= @last_number(apartment) }
+    if @guest_in(apartment) is some(guest) {
+      guest.stay_number <= @last_number(guest.first_apartment)
+    }
   }
 }
 
@@ -57,7 +77,7 @@ pub spec fn readmits_nobody(before: Stays, after: Stays) -> Bool {
 pub spec fn revives_nobody(before: Stays, after: Stays, now: Moment) -> Bool {
   every guest: Guest {
     if after.is_staying(guest, now) {
-      before.is_staying(guest, now) or guest.stay_number > before.last_number(guest.apartment)
+      before.is_staying(guest, now) or guest.stay_number > before.last_number(guest.first_apartment)
     }
   }
 }
@@ -68,36 +88,44 @@ fn Stays.current(self, apartment: Name, now: Moment) -> Stay? {
   if now < stay.until { stay } else { none }
 }
 
+// Returns a guest's apartment and stay, even if their time is up.
+fn Stays.find(self, guest: Guest) -> (Name, Stay)? {
+  @by_apartment.find(it => it.guest, guest.key())
+}
+
+pub fn Stays.apartment_of(self, guest: Guest) -> Name? { (try @find(guest)).0 }
+
 pub fn Stays.is_staying(self, guest: Guest, now: Moment) -> Bool {
   claim if @has_left(guest) { not result }
-  claim result
-    == (@by_apartment.row(guest.apartment) is some(stay)
-      and stay.number == guest.stay_number
-      and now < stay.until)
+  claim result == any apartment: Name {
+    @by_apartment.row(apartment) is some(stay)
+      and stay.guest(apartment) == guest
+      and now < stay.until
+  }
 
-  @current(guest.apartment, now)?.number == guest.stay_number
+  @find(guest) is some((_, stay)) and now < stay.until
 }
 
 // Returns the guest that an apartment has, even if their time is up.
 pub fn Stays.guest_in(self, apartment: Name) -> Guest? {
-  Guest { apartment, stay_number: (try @by_apartment.get(apartment)).number }
+  @by_apartment.get(apartment)?.guest(apartment)
 }
 
 pub fn Stays.holder_of(self, token_hash: Hash) -> Guest? {
   claim if result is some(guest) {
-    @by_apartment.row(guest.apartment) is some(stay)
-      and stay.number == guest.stay_number
-      and stay.token_hash == token_hash
+    any apartment: Name {
+      @guest_in(apartment) == guest and @by_apartment.row(apartment)?.token_hash == token_hash
+    }
   }
 
   (apartment, stay) = try @by_apartment.find(it => it.token_hash, token_hash)
-  Guest { apartment, stay_number: stay.number }
+  stay.guest(apartment)
 }
 
 pub fn Stays.check_in(edit self, apartment: Name, token_hash: Hash, until: Moment, now: Moment) {
   claim readmits_nobody(old self, self)
   claim if succeeds {
-    @is_staying(Guest { apartment, stay_number: @last_number(apartment) }, now)
+    @is_staying(Guest { first_apartment: apartment, stay_number: @last_number(apartment) }, now)
   }
 
   if @current(apartment, now) is not none { fail Refusal.occupied }
@@ -113,13 +141,15 @@ pub fn Stays.check_out(edit self, apartment: Name, now: Moment) {
   // The apartment's guest has left for good, even if the clock is later set back.
   claim if succeeds {
     every guest: Guest, time: Moment {
-      guest.apartment != apartment or not @is_staying(guest, time)
+      (old self).apartment_of(guest) != apartment or not @is_staying(guest, time)
     }
   }
 
   claim if succeeds and (old self).is_numbered() {
     every guest: Guest {
-      if guest.apartment == apartment and (old self).is_staying(guest, now) { @has_left(guest) }
+      if (old self).apartment_of(guest) == apartment and (old self).is_staying(guest, now) {
+        @has_left(guest)
+      }
     }
   }
 
@@ -134,6 +164,18 @@ pub fn Stays.move_end(edit self, apartment: Name, until: Moment, now: Moment) {
   stay = @current(apartment, now) else fail Refusal.vacant
   if until <= now { fail Refusal.past }
   @by_apartment.put(apartment, Stay { ..stay, until })
+}
+
+// Gives a guest another apartment, for the rest of the same stay.
+pub fn Stays.move_guest(edit self, from: Name, to: Name, now: Moment) -> Guest {
+  claim readmits_nobody(old self, self)
+
+  stay = @current(from, now) else fail Refusal.vacant
+  if @current(to, now) is not none { fail Refusal.occupied }
+  guest = stay.guest(from)
+  @by_apartment.remove(from)
+  @by_apartment.put(to, Stay { ..stay, first_apartment: guest.first_apartment })
+  guest
 }
 
 // This makes their ends final, even if the clock is later set back.
@@ -159,19 +201,21 @@ pub fn Stays.list(self, now: Moment) -> List<(Name, Moment)> {
 
 // ## Rules for every change
 
-// A stay keeps its number and its token, unless it's replaced by one with a new number.
+// A stay keeps its number and its token wherever it goes, and a new one has a new number.
 pub fn Stays.reuses_no_number(self, before: Stays) -> Bool {
   @last_numbers.all_changes(before.last_numbers, (_, was, last) => (last else 0) >= (was else 0))
-    and @by_apartment.all_changes(before.by_apartment, (apartment, old_stay, new_stay) => {
+    and @by_apartment.all_changes(before.by_apartment, (apartment, _, new_stay) => {
       stay = new_stay else return true
-      (old_stay is some(was) and was.number == stay.number and was.token_hash == stay.token_hash)
-        or before.last_number(apartment) < stay.number <= @last_number(apartment)
+      guest = stay.guest(apartment)
+      first = guest.first_apartment
+      (before.find(guest) is some((_, was)) and was.token_hash == stay.token_hash)
+        or before.last_number(first) < stay.number <= @last_number(first)
     })
 }
 
 pub fn Stays.edits_no_ended_stay(self, before: Stays, now: Moment) -> Bool {
-  @by_apartment.all_changes(before.by_apartment, (apartment, old_stay, new_stay) => {
-    (some(was), some(stay)) = (old_stay, new_stay) else return true
-    now < was.until or stay.number > before.last_number(apartment)
+  @by_apartment.all_changes(before.by_apartment, (apartment, _, new_stay) => {
+    guest = new_stay?.guest(apartment) else return true
+    before.is_staying(guest, now) or guest.stay_number > before.last_number(guest.first_apartment)
   })
 }

@@ -2,7 +2,7 @@ import ./helpers
 import ./state { State }
 
 const noon = Moment.epoch() + 12h
-const ann = Guest { apartment: "201", stay_number: 1 }
+const ann = Guest { first_apartment: "201", stay_number: 1 }
 
 fn ann_until_noon() -> Stays {
   var stays = Stays()
@@ -33,6 +33,30 @@ test "a stay's end can move either way, but not into the past" {
   expect not stays.is_staying(ann, noon - 1h)
   expect stays.move_end("201", noon - 2h, noon - 2h) fails :past
   expect stays.check_in("202", secrets.hash("bo"), noon, noon) fails :past
+}
+
+test "a guest who is moved keeps their token and their end, and isn't the next guest of either" {
+  var stays = ann_until_noon()
+  now = noon - 1h
+  stays.check_in("202", secrets.hash("bo"), noon, now)
+  stays.check_out("202", now)
+  expect stays.move_guest("201", "202", now) == ann
+  stays.check_in("201", secrets.hash("cy"), noon + 24h, now)
+
+  expect stays.apartment_of(ann) == "202" and stays.holder_of(secrets.hash("ann")) == ann
+  expect stays.is_staying(ann, noon - 1ms) and not stays.is_staying(ann, noon)
+  expect not stays.is_staying(Guest { first_apartment: "202", stay_number: 1 }, now)
+  stays.check_out("202", now)
+  expect not stays.is_staying(ann, now) and stays.list(now) == [("201", noon + 24h)]
+}
+
+test "a stay that has run out can't be moved, and is in nobody's way" {
+  var stays = ann_until_noon()
+  stays.check_in("202", secrets.hash("bo"), noon + 24h, noon - 1h)
+  expect stays.move_guest("202", "201", noon - 1ms) fails :occupied
+  expect stays.move_guest("201", "203", noon) fails :vacant
+  _ = stays.move_guest("202", "201", noon)
+  expect not stays.is_staying(ann, noon - 1h) and stays.holder_of(secrets.hash("ann")) is none
 }
 
 // ## The store's rules, which no real change breaks

@@ -63,7 +63,8 @@ pub fn approve(
   // Nobody approves a call that's for someone else.
   claim if succeeds {
     (old state).calls.row(approval.id) is some(approved) and match (approved.stage, host) {
-      (:ringing, :guest(guest)) => approved.callee == :apartment(guest.apartment)
+      (:ringing, :guest(guest)) =>
+        approved.callee is :apartment(name) and (old state).stays.guest_in(name) == guest
       (:ringing, :desk) => approved.callee is :desk
       (:talking(answerer), _) => answerer == session
       (:declined | :over, _) => false
@@ -74,8 +75,12 @@ pub fn approve(
   // for that. They're the ones that the visitor is sent.
   claim if succeeds and (old state).calls.row(approval.id) is some(approved) {
     building.area_of_panel(approved.panel) is some(start)
-      and admission.goal_of(building, host, approved.dial.step_free or approval.step_free)
-        is some(goal)
+      and admission.goal_of(
+        old state,
+        building,
+        host,
+        approved.dial.step_free or approval.step_free,
+      ) is some(goal)
       and admission.is_way(result, building, (old state).closed(), start, goal)
       and any Sessions.tell(_, hearer, notice) returned _ {
         hearer == approved.visitor
