@@ -28,15 +28,28 @@ pub fn Bench.new() -> Bench {
   bench
 }
 
-pub fn Bench.connect(edit self, device: Str, party: Party) {
+// Returns the reply.
+pub fn Bench.connect(edit self, device: Str, party: Party) -> ignorable Text {
   session = SessionId(Random.below(Int.max_value()))
-  _ = relay.join(edit @state, session, party, @now)
+  reply = relay.join(edit @state, session, party, @now)
   @devices[device] = session
+  reply
 }
 
-// Checks a guest in, and signs in their handset.
-pub fn Bench.check_in(edit self, device: Str, apartment: Str, length: Duration = 24h) {
+// Checks a guest in, signs in their handset, and returns their token.
+pub fn Bench.check_in(
+  edit self,
+  device: Str,
+  apartment: Str,
+  length: Duration = 24h,
+) -> ignorable Text {
   token = @ask("desk", "CHECKIN {apartment} {@now + length}")
+  @sign_in(device, token)
+  token
+}
+
+// Returns the reply.
+pub fn Bench.sign_in(edit self, device: Str, token: Str) -> ignorable Text {
   guest = @state.stays.holder_of(secrets.hash(token)) else panic("the token doesn't work")
   @connect(device, :guest(guest))
 }

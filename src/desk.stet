@@ -24,6 +24,12 @@ pub fn run(edit state: State, building: Building, request: Management, now: Mome
       state.stays.move_end(apartment, until, now)
       "OK"
     }
+    :move_guest(from, to) => {
+      if building.area_of_apartment(to) is none { fail Refusal.no_such_apartment }
+      guest = state.stays.move_guest(from, to, now)
+      state.sessions.tell_party(:guest(guest), :moved(to))
+      "OK"
+    }
     :list_stays =>
       listing("OK", state.stays.list(now).map(((apartment, until)) => "{apartment}={until}"))
     :close(place) => {

@@ -32,6 +32,7 @@ claim never uses Invitations.spend_use except [admission.enter]
 claim never uses Stays.check_in except [relay.run]
 claim never uses Stays.check_out except [relay.run]
 claim never uses Stays.move_end except [relay.run]
+claim never uses Stays.move_guest except [relay.run]
 
 // A guest's stay is checked wherever a session begins or is handed its notices.
 claim never uses Sessions.open except [relay.join]

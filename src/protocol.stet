@@ -33,6 +33,7 @@ pub type Management =
   | check_in(apartment: Name, until: Moment)
   | check_out(apartment: Name)
   | move_end(apartment: Name, until: Moment)
+  | move_guest(from: Name, to: Name)
   | list_stays
   | close(place: Name)
   | reopen(place: Name)
@@ -45,7 +46,7 @@ pub fn Request.takes_access_away(self) -> Bool {
 const verbs: [Str] = [
   "PING", "CALL", "ANSWER", "DECLINE", "SAY", "HANGUP", "APPROVE", "REVOKE", "PASS", "CHECKIN",
   "CHECKOUT", "UNTIL", "STAYS", "CLOSE", "REOPEN", "CLOSURES", "INVITE", "INVITES", "UNINVITE",
-  "ENTER",
+  "ENTER", "MOVE",
 ]
 
 pub fn parse(line: [u8]) -> Request {
@@ -73,6 +74,7 @@ pub fn parse(line: [u8]) -> Request {
     ["CHECKIN", apartment, until] => :manage(:check_in(parse_name(apartment), parse_time(until)))
     ["CHECKOUT", apartment] => :manage(:check_out(parse_name(apartment)))
     ["UNTIL", apartment, until] => :manage(:move_end(parse_name(apartment), parse_time(until)))
+    ["MOVE", from, to] => :manage(:move_guest(parse_name(from), parse_name(to)))
     ["STAYS"] => :manage(:list_stays)
     ["CLOSE", place] => :manage(:close(parse_name(place)))
     ["REOPEN", place] => :manage(:reopen(parse_name(place)))
@@ -117,6 +119,7 @@ pub type Notice =
   | hear(id: CallId, speech: Speech)
   | passes(id: CallId, passes: List<Pass>)
   | arrived(invitation: InvitationId, visit: CallId, panel: Name)
+  | moved(to: Name)
 
 pub fn Notice.line(self) -> Text {
   claim not result.starts_with("OPEN")
@@ -126,6 +129,7 @@ pub fn Notice.line(self) -> Text {
     :hear(id, speech) => "HEAR {id} {speech}"
     :passes(id, passes) => pass_listing("PASSES {id}", passes)
     :arrived(invitation, visit, panel) => "ARRIVED {invitation} {visit} {panel}"
+    :moved(to) => "MOVED {to}"
     :quiet(id) => "QUIET {id}"
     :progress(id, progress) => "{progress.name.upper_ascii()} {id}"
   }

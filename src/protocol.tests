@@ -12,6 +12,11 @@ test "a request with a malformed argument is refused, and not guessed at" {
     "CHECKOUT {"1".repeat(33)}",
     "CHECKIN 201 tomorrow",
     "UNTIL 201 2027-03-02T11:00:00",
+    "MOVE",
+    "MOVE 101",
+    "MOVE 101 201 202",
+    "MOVE 101 East",
+    "MOVE East 101",
     "CLOSE lobby=now",
     "INVITE",
     "INVITE {wide}",
