@@ -4,6 +4,7 @@ import ./protocol { Management, listing }
 import ./refusal { Refusal }
 import ./secrets
 import ./state { State }
+import ./switchboard
 
 // Returns the reply.
 pub fn run(edit state: State, building: Building, request: Management, now: Moment) -> Text {
@@ -27,7 +28,7 @@ pub fn run(edit state: State, building: Building, request: Management, now: Mome
     :move_guest(from, to) => {
       if building.area_of_apartment(to) is none { fail Refusal.no_such_apartment }
       guest = state.stays.move_guest(from, to, now)
-      state.sessions.tell_party(:guest(guest), :moved(to))
+      switchboard.announce_move(edit state, guest, from, to)
       "OK"
     }
     :list_stays =>

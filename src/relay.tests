@@ -30,7 +30,15 @@ type Probe =
 const places: List<Text> = ["stairs", "lobby", "elevator-2", "east-2"]
 
 // Everything that can go on in an apartment, short of picking up.
-type Secret = nothing | check_in(Seconds) | check_out | decline | read_rings | go_offline
+type Secret =
+  | nothing
+  | check_in(Seconds)
+  | check_out
+  | decline
+  | move_out
+  | move_in
+  | read_rings
+  | go_offline
 
 data World {
   bench: Bench,
@@ -70,6 +78,8 @@ fn World.act_in_secret(edit self, secret: Secret) {
       @bench.check_in("ann", "201", 1s * (1 + length))
     }
     :check_out => _ = @bench.send("desk", "CHECKOUT 201")
+    :move_out => _ = @bench.send("desk", "MOVE 201 202")
+    :move_in => _ = @bench.send("desk", "MOVE 202 201")
     :decline => if is_online { _ = @bench.send("ann", "DECLINE {@id}") }
     :read_rings => if is_online { _ = @bench.hears("ann") }
     :go_offline => if @bench.devices.swap_remove("ann") is some(session) {
@@ -165,7 +175,7 @@ test "a visitor sees the same in a closed building, and with passes to the desk 
 
   var occupied = World()
   occupied.act_in_secret(:check_in(each(10, 200)))
-  secret = each(Secret.nothing, :decline, :go_offline)
+  secret = each(Secret.nothing, :decline, :go_offline, :move_out)
   expect seen_at_panels(occupied, probes.map(probe => (secret, probe))) == empty
 }
 

@@ -7,8 +7,9 @@ import ./privacy
 import ./protocol { Approval, Notice, Speech }
 import ./refusal { Refusal }
 import ./secrets
-import ./sessions { SessionId, Sessions }
+import ./sessions { Party, SessionId, Sessions }
 import ./state { State }
+import ./stays { Guest }
 import ./visits { Host }
 
 // Speech is refused well before a session's own limit, so nobody can talk a device off the relay.
@@ -134,9 +135,25 @@ pub fn ring_newcomer(edit state: State, session: SessionId, at: Callee) {
   claim identical(state, State { ..old state, sessions: state.sessions })
   claim state.sessions.party_of(session) == (old state).sessions.party_of(session)
 
-  for (id, call) in state.calls.all_with_key(it => it.ringing_at, at.key()).to_list() {
-    state.sessions.tell(session, ring_notice(id, call))
+  for (id, call) in calls_ringing(state, at) { state.sessions.tell(session, ring_notice(id, call)) }
+}
+
+// Tells a guest's handsets that they've been moved. A call stays with the apartment that was
+// dialed, so they stop ringing for the old one's, and start for the new one's.
+pub fn announce_move(edit state: State, guest: Guest, from: Name, to: Name) {
+  party = Party.guest(guest)
+  state.sessions.tell_party(party, :moved(to))
+  for (id, _) in calls_ringing(state, :apartment(from)) {
+    state.sessions.tell_party(party, :quiet(id))
   }
+
+  for (id, call) in calls_ringing(state, :apartment(to)) {
+    state.sessions.tell_party(party, ring_notice(id, call))
+  }
+}
+
+fn calls_ringing(state: State, at: Callee) -> List<(CallId, Call)> {
+  state.calls.all_with_key(it => it.ringing_at, at.key()).to_list()
 }
 
 pub fn time_out_calls(edit state: State, now: Moment) {

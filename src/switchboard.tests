@@ -83,3 +83,49 @@ test "a visitor who floods a call is slowed, and the guest stays connected" {
   expect bench.hears("ann").lines().size == 256
   bench.ask("gate", "SAY {id} hey")
 }
+
+// ## Moves
+
+test "a call that's ringing stays with its apartment when the guest is moved out" {
+  var (bench, id) = ringing_ann()
+  bench.ask("desk", "MOVE 201 101")
+  expect bench.hears("ann") == "RING {id} gate 201\nMOVED 101\nQUIET {id}"
+  for verb in ["ANSWER", "DECLINE", "APPROVE"] {
+    expect bench.send("ann", "{verb} {id}") == "ERR no_such_call"
+  }
+
+  bench.wait(30s - 1ms)
+  for other in ["gate", "desk", "bo"] { expect bench.hears(other) == "" }
+  bench.wait(1ms)
+  expect bench.hears("gate") == "TRANSFERRED {id}" and bench.hears("desk") == "RING {id} gate 201"
+  expect bench.hears("ann") == ""
+}
+
+test "a guest who is moved into an apartment that's being called starts to ring" {
+  var (bench, id) = ringing_ann()
+  bench.ask("desk", each("MOVE 201 101", "CHECKOUT 201"))
+  bench.ask("desk", "MOVE 202 201")
+  expect bench.hears("bo") == "MOVED 201\nRING {id} gate 201" and bench.hears("gate") == ""
+  expect bench.ask("bo", "APPROVE {id}") == "gate entrance elevator-2 east-door"
+  expect bench.hears("bo") == "QUIET {id}"
+}
+
+test "a declined call doesn't ring again when its guest is moved out and back" {
+  var (bench, id) = ringing_ann()
+  bench.ask("ann", "DECLINE {id}")
+  for line in ["MOVE 201 101", "MOVE 101 201"] { bench.ask("desk", line) }
+  expect bench.hears("ann") == "RING {id} gate 201\nQUIET {id}\nMOVED 101\nMOVED 201"
+}
+
+test "a conversation outlasts a move, and its approval leads to the new apartment" {
+  var (bench, id) = ringing_ann()
+  bench.ask("ann", "ANSWER {id}")
+  bench.ask("desk", "MOVE 201 101")
+  bench.check_in("cy", "201")
+  expect bench.hears("cy") == "" and bench.send("cy", "APPROVE {id}") == "ERR no_such_call"
+
+  bench.ask("gate", "SAY {id} hello?")
+  expect bench.hears("ann") == "RING {id} gate 201\nQUIET {id}\nMOVED 101\nHEAR {id} hello?"
+  expect bench.hears("gate") == "ANSWERED {id}"
+  expect bench.ask("ann", "APPROVE {id}") == "gate stairs"
+}
