@@ -27,7 +27,7 @@ pub fn admit(
     building.area_of_panel(panel) is some(start)
       and goal_of(state, building, host, step_free) is some(goal)
       and is_way(doors_of(result), building, state.closed(), start, goal)
-      and is_saved(state.visits.row(id), host, goal, invitation, result, now)
+      and is_saved(state, id, host, goal, invitation, result, now)
   }
 
   claim if succeeds {
@@ -38,16 +38,18 @@ pub fn admit(
 
   if state.visits.has(id) { panic("an id is random, so no other visit has it") }
 
-  // An invitation can outlast the plan that had its apartment.
-  area = match host {
+  goal = Goal { area: find_host(state, building, host), step_free }
+  start = building.area_of_panel(panel) else panic("a panel that signs in is in the plan")
+  send_on_way(edit state, building, id, host, start, goal, invitation, now)
+}
+
+// Returns the area where a host is now. A stay can outlast the plan that had its apartment.
+fn find_host(state: State, building: Building, host: Host) -> Name {
+  match host {
     :guest(guest) =>
       building.area_of_apartment(state.apartment_of(guest)) else fail Refusal.no_route
     :desk => building.front_desk
   }
-
-  goal = Goal { area, step_free }
-  start = building.area_of_panel(panel) else panic("a panel that signs in is in the plan")
-  send_on_way(edit state, building, id, host, start, goal, invitation, now)
 }
 
 pub data Arrival { visit: CallId, passes: List<Pass> }
@@ -128,14 +130,7 @@ pub spec fn took_invitation(
       ) is some(goal)
       and is_way(doors_of(arrival.passes), building, before.closed(), start, goal)
       and before.visits.row(arrival.visit) is none
-      and is_saved(
-        after.visits.row(arrival.visit),
-        :guest(invitation.guest),
-        goal,
-        id,
-        arrival.passes,
-        now,
-      )
+      and is_saved(after, arrival.visit, :guest(invitation.guest), goal, id, arrival.passes, now)
       and after.visits.differs_only_at(before.visits, arrival.visit)
       and every session: SessionId {
         before.sessions.party_of(session) == :guest(invitation.guest)
@@ -162,6 +157,16 @@ pub spec fn goal_of(state: State, building: Building, host: Host, step_free: Boo
   }
 }
 
+// A visit keeps to its goal while its host is in the apartment that its passes were issued for.
+spec fn goal_now(state: State, building: Building, visit: Visit) -> Goal? {
+  :guest(guest) = visit.host else return visit.goal
+  if state.stays.apartment_of(guest) == (visit.moved_to else guest.first_apartment) {
+    visit.goal
+  } else {
+    goal_of(state, building, visit.host, visit.goal.step_free)
+  }
+}
+
 // These name doors of the building, which lead from `start` to the goal.
 pub spec fn is_way(
   doors: [Name],
@@ -181,15 +186,17 @@ pub spec fn doors_of(passes: [Pass]) -> [Name] { passes.map(pass => pass.door) }
 
 // A visit with no doors to pass has no row.
 pub spec fn is_saved(
-  row: Visit?,
+  state: State,
+  id: CallId,
   host: Host,
   goal: Goal,
   invitation: InvitationId?,
   passes: [Pass],
   now: Moment,
 ) -> Bool {
-  visit = row else return passes.is_empty()
+  visit = state.visits.row(id) else return passes.is_empty()
   (visit.host, visit.goal, visit.invitation, visit.since) == (host, goal, invitation, now)
+    and visit.moved_to == state.moved_to(host)
     and visit.has_just(passes)
 }
 
@@ -208,9 +215,7 @@ fn send_on_way(
     is_way(doors_of(result), building, state.closed(), start, goal)
   }
 
-  claim if succeeds {
-    is_saved(state.visits.row(id), host, goal, invitation, result, now)
-  }
+  claim if succeeds { is_saved(state, id, host, goal, invitation, result, now) }
 
   claim if succeeds {
     every pass in result { secrets.generate returned pass.code }
@@ -218,14 +223,14 @@ fn send_on_way(
 
   route = routes.find(building, state.closed(), start, goal) else fail Refusal.no_route
   passes = visits.issue_passes(route)
-  save(edit state, id, Visit(host, goal, invitation, passes, now))
+  save(edit state, id, Visit(host, state.moved_to(host), goal, invitation, passes, now))
   passes
 }
 
 pub type Admission = open(Door) | detour(List<Pass>)
 
-// Uses up a pass that's shown at a panel. If anything ahead has closed since it was issued, the
-// visitor gets a new route from here, before they walk into a dead end.
+// Uses up a pass that's shown at a panel. If anything ahead has closed since it was issued, or its
+// host has been moved, the visitor gets a new route from here, before they go the wrong way.
 pub fn show_pass(
   edit state: State,
   building: Building,
@@ -245,13 +250,14 @@ pub fn show_pass(
   // Every bad pass gets the same refusal, which says nothing about its host, and no good one does.
   claim (fails Refusal.denied) == not is_good_pass(old state, building, panel, code_hash, now)
 
-  // A good pass opens its door, unless the way ahead has closed.
+  // A good pass opens its door, unless the way ahead has closed or no longer leads to its host.
   claim every id: CallId {
     if (old state).visits.row(id) is some(visit)
         and is_next_pass(visit, building, panel, code_hash, now)
         and (if visit.host is :guest(guest) { state.stays.is_staying(guest, now) })
         and building.area_of_panel(panel) is some(here)
-        and is_way(visit.doors(), building, (old state).closed(), here, visit.goal) {
+        and goal_now(old state, building, visit) is some(goal)
+        and is_way(visit.doors(), building, (old state).closed(), here, goal) {
       succeeds and result is :open(_)
     }
   }
@@ -267,17 +273,15 @@ pub fn show_pass(
   door = building.doors.get(name) else fail Refusal.denied
   if door.panel_name() != panel { fail Refusal.denied }
 
-  if not can_go_on(visit, building, state.closed(), door.from) {
-    passes = send_on_way(
-      edit state,
-      building,
-      id,
-      visit.host,
-      door.from,
-      visit.goal,
-      visit.invitation,
-      now,
-    )
+  goal = if state.moved_to(visit.host) == visit.moved_to {
+    visit.goal
+  } else {
+    Goal { ..visit.goal, area: find_host(state, building, visit.host) }
+  }
+
+  if not can_go_on(visit, building, state.closed(), door.from, goal) {
+    passes =
+      send_on_way(edit state, building, id, visit.host, door.from, goal, visit.invitation, now)
     return :detour(passes)
   }
 
@@ -286,13 +290,13 @@ pub fn show_pass(
   :open(door)
 }
 
-// Whether the doors that a visit has left are all still in the plan, and still lead to its goal.
-fn can_go_on(visit: Visit, building: Building, closed: Set<Name>, start: Name) -> Bool {
-  claim result == is_way(visit.doors(), building, closed, start, visit.goal)
+// Whether the doors that a visit has left are all still in the plan, and lead to this goal.
+fn can_go_on(visit: Visit, building: Building, closed: Set<Name>, start: Name, goal: Goal) -> Bool {
+  claim result == is_way(visit.doors(), building, closed, start, goal)
 
   var ahead = List<Door>()
   for stub in visit.stubs { ahead.push(building.doors.get(stub.door) else return false) }
-  routes.is_route(ahead, closed, start, visit.goal)
+  routes.is_route(ahead, closed, start, goal)
 }
 
 pub spec fn is_good_pass(
@@ -310,8 +314,8 @@ pub spec fn is_good_pass(
 }
 
 // The code was the next pass of one visit, whose host is still staying, and the others are left
-// alone. Its door opens if the whole way from here is open, and otherwise it's swapped for one that
-// is.
+// alone. Its door opens if the whole way from here to that host is open, and otherwise it's swapped
+// for one that is.
 pub spec fn took_pass(
   before: State,
   after: State,
@@ -327,19 +331,13 @@ pub spec fn took_pass(
       and (if visit.host is :guest(guest) { before.stays.is_staying(guest, now) })
       and after.visits.differs_only_at(before.visits, id)
       and building.area_of_panel(panel) is some(here)
+      and goal_now(before, building, visit) is some(goal)
       and match admission {
         :open(door) => has_moved_on(visit, after.visits.row(id), door, now)
-          and is_way(visit.doors(), building, before.closed(), here, visit.goal)
-        :detour(passes) => is_saved(
-          after.visits.row(id),
-          visit.host,
-          visit.goal,
-          visit.invitation,
-          passes,
-          now,
-        )
-          and is_way(doors_of(passes), building, before.closed(), here, visit.goal)
-          and not is_way(visit.doors(), building, before.closed(), here, visit.goal)
+          and is_way(visit.doors(), building, before.closed(), here, goal)
+        :detour(passes) => is_saved(after, id, visit.host, goal, visit.invitation, passes, now)
+          and is_way(doors_of(passes), building, before.closed(), here, goal)
+          and not is_way(visit.doors(), building, before.closed(), here, goal)
       }
   }
 }
@@ -368,6 +366,7 @@ spec fn has_moved_on(before: Visit, after: Visit?, door: Door, now: Moment) -> B
   unused = before.stubs.filter(stub => stub.code_hash != used.code_hash)
   left = after else return unused.is_empty()
   (left.host, left.goal, left.invitation) == (before.host, before.goal, before.invitation)
+    and left.moved_to == before.moved_to
     and left.since == now
     and left.stubs == unused
 }

@@ -170,3 +170,72 @@ test "a host can take back their own approval, and nobody else's" {
   visitor.bench.ask("ann", "REVOKE {visitor.id}")
   expect visitor.show("entrance") == "ERR denied"
 }
+
+// ## Moves
+
+test "a visitor whose host is moved is sent after them, and not to the old apartment" {
+  var visitor = visitor_to("201")
+  for door in ["gate", "entrance", "elevator-2"] { expect visitor.show(door) == "OPEN {door}" }
+  visitor.bench.ask("desk", "MOVE 201 202")
+  if each(false, true) { visitor.bench.check_in("bo", "201") }
+  expect visitor.take_detour("east-door") == ["west-door"]
+  expect visitor.show("west-door") == "OPEN west-door"
+}
+
+test "a visitor follows their host there and back, and can still be revoked" {
+  var visitor = visitor_to("101")
+  visitor.bench.ask("desk", "MOVE 101 201")
+  expect visitor.take_detour("gate") == ["gate", "entrance", "elevator-2", "east-door"]
+  expect visitor.show("gate") == "OPEN gate"
+  visitor.bench.ask("desk", "MOVE 201 101")
+  expect visitor.take_detour("entrance") == ["stairs"]
+
+  visitor.bench.ask("ann", "REVOKE {visitor.id}")
+  expect visitor.show("stairs") == "ERR denied"
+}
+
+test "a pass opens nothing while there's no way to its host's new apartment" {
+  var visitor = visitor_to("101")
+  visitor.bench.ask("desk", "CLOSE east-2")
+  visitor.bench.ask("desk", "MOVE 101 201")
+  expect visitor.show("gate") == "ERR no_route"
+  visitor.bench.ask("desk", "MOVE 201 101")
+  expect visitor.show("gate") == "OPEN gate"
+}
+
+test "a step-free visitor is sent after their host without steps" {
+  var bench = Bench()
+  bench.check_in("ann", "201")
+  bench.ask("ann", "APPROVE {bench.ask("gate", "CALL 201 step-free")}")
+  code = codes_in(bench.hears("gate"))["gate"]
+  bench.ask("desk", "MOVE 201 101")
+  expect codes_in(bench.send("gate", "PASS {code}")).keys() == ["gate", "entrance", "elevator-1"]
+}
+
+test "a move within an area leaves the passes as they were" {
+  var visitor = visitor_to("101"), plan = helpers.example_plan()
+  plan.apartments["102"] = "landing-1"
+  visitor.bench.building = Building(plan)
+  visitor.bench.ask("desk", "MOVE 101 102")
+  for door in ["gate", "stairs"] { expect visitor.show(door) == "OPEN {door}" }
+}
+
+test "a visitor who is already outside the new apartment gets no more passes" {
+  var visitor = visitor_to("203")
+  for door in visitor.codes.keys()[..4] { expect visitor.show(door) == "OPEN {door}" }
+  visitor.bench.ask("desk", "MOVE 203 201")
+  expect visitor.show("east-terrace") == "DETOUR" and visitor.show("east-terrace") == "ERR denied"
+}
+
+test "a new plan changes where a visit leads only once its host is moved" {
+  var visitor = visitor_to("101"), plan = helpers.example_plan()
+  _ = plan.apartments.swap_remove("101")
+  visitor.bench.building = Building(plan)
+  expect visitor.show("gate") == "OPEN gate"
+  visitor.bench.ask("desk", "MOVE 101 202")
+  expect visitor.take_detour("stairs") == ["entrance", "elevator-2", "west-door"]
+
+  _ = plan.apartments.swap_remove("202")
+  visitor.bench.building = Building(plan)
+  expect visitor.show("entrance") == "OPEN entrance"
+}

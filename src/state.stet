@@ -77,7 +77,7 @@ pub State is saved_state.Stored {
     proved require kept_approvals
 
     kept_visits = tx.keeps_rule(
-      "a visit keeps its host, goal and invitation, and isn't revived",
+      "a visit keeps its host and invitation, leaves its goal only to follow a move, and isn't revived",
       edits_only_live_visits(before, after, tx.now),
     )
     proved require kept_visits
@@ -132,7 +132,12 @@ fn spends_use(before: State, after: State, id: InvitationId, visit: Visit, now: 
 fn edits_only_live_visits(before: State, after: State, now: Moment) -> Bool {
   after.visits.all_changes(before.visits, (_, old_visit, new_visit) => {
     (some(was), some(visit)) = (old_visit, new_visit) else return true
-    (visit.host, visit.goal, visit.invitation) == (was.host, was.goal, was.invitation)
+    keeps_goal = (visit.goal, visit.moved_to) == (was.goal, was.moved_to)
+    follows_move = visit.moved_to != was.moved_to
+      and visit.moved_to == before.moved_to(was.host)
+      and visit.goal.step_free == was.goal.step_free
+    (visit.host, visit.invitation) == (was.host, was.invitation)
+      and (keeps_goal or follows_move)
       and visit.since == now
       and not was.has_expired(now)
       and before.can_host(was.host, now)
@@ -162,6 +167,13 @@ pub fn State.party_at(self, callee: Callee) -> Party? {
 // Returns where a guest is now. They have to be staying.
 pub fn State.apartment_of(self, guest: Guest) -> Name {
   @stays.apartment_of(guest) else panic("a guest who is staying has an apartment")
+}
+
+// Returns a guest's apartment, unless it's the one that they checked into.
+pub fn State.moved_to(self, host: Host) -> Name? {
+  :guest(guest) = host else return none
+  apartment = try @stays.apartment_of(guest)
+  if apartment == guest.first_apartment { none } else { apartment }
 }
 
 // Returns where a host takes calls.

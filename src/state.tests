@@ -23,9 +23,11 @@ fn Bench.visit(
   host: Host = ann,
   area: Name = "east-2",
   invitation: InvitationId? = none,
+  moved_to: Name? = none,
+  step_free: Bool = false,
 ) -> Visit {
   passes = codes.words().map(code => Pass { door: "gate", code })
-  Visit(host, Goal { area, step_free: false }, invitation, passes, @now)
+  Visit(host, moved_to, Goal { area, step_free }, invitation, passes, @now)
 }
 
 // Whether the store would let a change end the call and save this visit.
@@ -84,6 +86,21 @@ test "the store lets no visit change its host, goal or invitation, or go on once
 
   if each(false, true) { bench.ask("desk", "CHECKOUT 201") } else { bench.wait(2m) }
   expect not bench.may_save(id, bench.visit("c d"))
+}
+
+test "the store lets a visit's goal change only to follow its host" {
+  var (bench, id) = visiting_ann()
+  following = bench.visit("x y", area: "west-2", moved_to: "202")
+  expect not bench.may_save(id, following)
+
+  bench.ask("desk", "MOVE 201 202")
+  expect bench.may_save(id, following)
+  expect not bench.may_save(id, bench.visit("x y", area: "west-2"))
+  expect not bench.may_save(id, bench.visit("x y", area: "terrace", moved_to: "203"))
+  expect not bench.may_save(
+    id,
+    bench.visit("x y", area: "west-2", moved_to: "202", step_free: true),
+  )
 }
 
 // Whether the store would let a change spend this many uses of an invitation, and save these

@@ -87,7 +87,7 @@ pub fn approve(
         hearer == approved.visitor
           and notice is :passes(_, sent)
           and admission.doors_of(sent) == result
-          and admission.is_saved(state.visits.row(approval.id), host, goal, none, sent, now)
+          and admission.is_saved(state, approval.id, host, goal, none, sent, now)
       }
   }
 

@@ -50,12 +50,14 @@ pub type Visit {
   pub readonly stubs: List<Stub>,  // For the doors that are still ahead, in order.
   pub readonly since: Moment,  // When the passes were issued, or the last one was used.
   pub readonly invitation: InvitationId? = none,  // The one that it came from, which may be gone.
+  pub readonly moved_to: Name? = none,  // What `State.moved_to` was when the passes were issued.
 }
 
 pub Visit is store.Row
 
 pub fn Visit.new(
   host: Host,
+  take moved_to: Name?,
   goal: Goal,
   take invitation: InvitationId?,
   passes: [Pass],
@@ -64,7 +66,7 @@ pub fn Visit.new(
   claim result.has_just(passes)
 
   stubs = passes.map(pass => Stub { door: pass.door, code_hash: secrets.hash(pass.code) })
-  Visit { host, goal, stubs, since: now, invitation }
+  Visit { host, goal, stubs, since: now, invitation, moved_to }
 }
 
 pub spec fn Visit.doors(self) -> [Name] { @stubs.map(stub => stub.door) }
