@@ -64,6 +64,16 @@ pub State is saved_state.Stored {
       proved require stays.revives_nobody(before.stays, after.stays, tx.now)
     }
 
+    kept_places = tx.keeps_rule(
+      "nobody is given an apartment that has a guest",
+      after.stays.displaces_nobody(before.stays, tx.now),
+    )
+    proved require kept_places
+
+    kept_lengths =
+      tx.keeps_rule("a stay that's moved keeps its end", after.stays.moves_keep_ends(before.stays))
+    proved require kept_lengths
+
     kept_parties = tx.keeps_rule(
       "a session never comes to speak for someone else",
       after.sessions.changes_no_party(before.sessions),

@@ -51,6 +51,11 @@ pub fn Stays.new() -> Stays {
 
 fn Stays.last_number(self, apartment: Name) -> Int { @last_numbers.get(apartment) else 0 }
 
+// Whether this guest's number is yet to be given out.
+fn Stays.is_to_come(self, guest: Guest) -> Bool {
+  guest.stay_number > @last_number(guest.first_apartment)
+}
+
 pub spec fn Stays.has_left(self, guest: Guest) -> Bool {
   guest.stay_number <= @last_number(guest.first_apartment)
     and every apartment: Name { @guest_in(apartment) != guest }
@@ -207,15 +212,30 @@ pub fn Stays.reuses_no_number(self, before: Stays) -> Bool {
     and @by_apartment.all_changes(before.by_apartment, (apartment, _, new_stay) => {
       stay = new_stay else return true
       guest = stay.guest(apartment)
-      first = guest.first_apartment
       (before.find(guest) is some((_, was)) and was.token_hash == stay.token_hash)
-        or before.last_number(first) < stay.number <= @last_number(first)
+        or (before.is_to_come(guest) and not @is_to_come(guest))
     })
 }
 
 pub fn Stays.edits_no_ended_stay(self, before: Stays, now: Moment) -> Bool {
   @by_apartment.all_changes(before.by_apartment, (apartment, _, new_stay) => {
     guest = new_stay?.guest(apartment) else return true
-    before.is_staying(guest, now) or guest.stay_number > before.last_number(guest.first_apartment)
+    before.is_staying(guest, now) or before.is_to_come(guest)
+  })
+}
+
+pub fn Stays.displaces_nobody(self, before: Stays, now: Moment) -> Bool {
+  @by_apartment.all_changes(before.by_apartment, (apartment, old_stay, new_stay) => {
+    (some(was), some(stay)) = (old_stay, new_stay) else return true
+    was.until <= now or stay.guest(apartment) == was.guest(apartment)
+  })
+}
+
+pub fn Stays.moves_keep_ends(self, before: Stays) -> Bool {
+  @by_apartment.all_changes(before.by_apartment, (apartment, _, new_stay) => {
+    stay = new_stay else return true
+    guest = stay.guest(apartment)
+    (from, was) = before.find(guest) else return true
+    from == apartment or stay.until == was.until or before.is_to_come(guest)
   })
 }

@@ -82,3 +82,31 @@ test "the store refuses to extend a stay that has run out" {
   expect rule_broken_by(noon, stays => stays.overwrite("201", 1, "ann"))
     == "a stay that has run out isn't edited"
 }
+
+// Moves Ann's row to 202, whatever is there.
+fn Stays.force_move(edit self, token: Str, until: Moment) {
+  @by_apartment.remove("201")
+  stay = Stay { number: 1, token_hash: secrets.hash(token), until, first_apartment: "201" }
+  @by_apartment.put("202", stay)
+}
+
+test "the store refuses a move that changes a token or an end, or revives or displaces a guest" {
+  now = noon - 1h
+  expect rule_broken_by(now, stays => stays.force_move("ann", noon)) is none
+  expect rule_broken_by(now, stays => stays.force_move("bo", noon))
+    == "no stay's number is used again"
+  expect rule_broken_by(now, stays => stays.force_move("ann", noon + each(-1ms, 1ms)))
+    == "a stay that's moved keeps its end"
+  expect rule_broken_by(noon, stays => stays.force_move("ann", noon))
+    == "a stay that has run out isn't edited"
+
+  var before = State { stays: ann_until_noon() }
+  before.stays.check_in("202", secrets.hash("bo"), noon, now)
+  expect helpers.rule_broken_by(before, now, state => state.stays.force_move("ann", noon))
+    == "nobody is given an apartment that has a guest"
+}
+
+test "the store's index refuses a guest in two apartments, even with another token" {
+  twin = Stay { number: 1, token_hash: secrets.hash("bo"), until: noon, first_apartment: "201" }
+  expect ann_until_noon().by_apartment.has_conflict("202", twin)
+}
