@@ -469,3 +469,179 @@ test "invitations and their passes do just what the ticket says" (steps: List<St
 
   for number in 0..model.visits.size { model.walk_on(number) }
 }
+
+// ## Moves, against a model written from the ticket
+
+const apartments: List<Text> = ["101", "201", "202", "203"]
+
+type Happening =
+  | check_in(apartment: Choice, length: Minutes)
+  | check_out(apartment: Choice)
+  | move_end(apartment: Choice, length: Minutes)
+  | move(from: Choice, to: Choice)
+  | call(apartment: Choice)
+  | enter(guest: Choice)
+  | walk_on(visitor: Choice)
+  | wait(Minutes)
+  | sweep
+
+// A guest's handset is named by their token. A checkout sets `until`.
+data Lodger { token: Text, apartment: Text, until: Moment, invited: Invited, uses: Int = 3 }
+
+data Walker { host: Int, area: Text, passes: Map<Text, Text>, deadline: Moment }
+
+data Hotel { bench: Bench, guests: List<Lodger> = [], visitors: List<Walker> = [] }
+
+// Returns the doors to an apartment, from an area that a visitor may be in.
+fn way_from(area: Str, apartment: Str) -> List<Text>? {
+  match (area, apartment) {
+    ("street", _) => ["gate"] + try way_from("courtyard", apartment)
+    ("courtyard", "101") => ["stairs"]
+    ("courtyard", _) => ["entrance"] + try way_from("lobby", apartment)
+    ("lobby", "101") => ["elevator-1"]
+    ("lobby", _) => ["elevator-2"] + try way_from("landing-2", apartment)
+    ("landing-2", "201" | "203") => ["east-door"] + try way_from("east-2", apartment)
+    ("landing-2", "202") => ["west-door"]
+    ("east-2", "201") => []
+    ("east-2", "203") => ["east-terrace"]
+    else => none
+  }
+}
+
+fn Hotel.is_staying(self, guest: Lodger) -> Bool { @bench.now < guest.until }
+
+fn Hotel.guest_in(self, apartment: Str) -> Int? {
+  @guests.find_where(guest => guest.apartment == apartment and @is_staying(guest))
+}
+
+// Has the desk send a command about an apartment's guest, and returns that guest.
+fn Hotel.manage(edit self, apartment: Str, line: Str) -> Int? {
+  guest = @guest_in(apartment)
+  expect @bench.send("desk", line) == if guest is none { "ERR vacant" } else { "OK" }
+  guest
+}
+
+fn Hotel.move(edit self, from: Str, to: Str) {
+  if @guest_in(from) is not none and @guest_in(to) is not none {
+    expect @bench.send("desk", "MOVE {from} {to}") == "ERR occupied"
+  } else if @manage(from, "MOVE {from} {to}") is some(guest) {
+    @guests[guest].apartment = to
+    expect @bench.hears(@guests[guest].token) == "MOVED {to}"
+  }
+}
+
+fn Hotel.enter(edit self, host: Int) {
+  guest = @guests[host]
+  reply = @bench.send("gate", "ENTER {guest.invited.code}")
+  if guest.uses == 0 or not @is_staying(guest) {
+    expect reply == "ERR denied"
+    return
+  }
+
+  passes = codes_in(reply)
+  expect passes.keys() == way_from("street", guest.apartment)
+  expect @bench.hears(guest.token) == "ARRIVED {guest.invited.id} {reply.words().list()[1]} gate"
+  @guests[host].uses -= 1
+  @visitors.push(Walker { host, area: "street", passes, deadline: @bench.now + 3m })
+}
+
+fn Hotel.walk_on(edit self, number: Int) {
+  var visitor = @visitors[number]
+  doors = visitor.passes.keys()
+  door = @bench.building.doors[doors.first() else return]
+  reply = @bench.send(door.panel_name(), "PASS {visitor.passes[door.name]}")
+  host = @guests[visitor.host]
+  if not @is_staying(host) or visitor.deadline <= @bench.now {
+    expect reply == "ERR denied"
+    return
+  }
+
+  way = way_from(visitor.area, host.apartment) else {
+    expect reply == "ERR no_route"
+    return
+  }
+
+  if way == doors {
+    expect reply == "OPEN {door.name}"
+    visitor.passes.retain((name, _) => name != door.name)
+    visitor.area = door.to
+  } else {
+    visitor.passes = codes_in(reply)
+    expect reply.starts_with("DETOUR") and visitor.passes.keys() == way
+  }
+
+  visitor.deadline = @bench.now + 3m
+  @visitors[number] = visitor
+}
+
+fn Hotel.take_step(edit self, step: Happening) {
+  now = @bench.now
+  match step {
+    :check_in(choice, length) => {
+      (apartment, until) = (apartments[choice], now + 2m * (length + 1))
+      if @guest_in(apartment) is not none {
+        expect @bench.send("desk", "CHECKIN {apartment} {until}") == "ERR occupied"
+        return
+      }
+
+      token = @bench.ask("desk", "CHECKIN {apartment} {until}")
+      @bench.sign_in(token, token)
+      invited = @bench.invite(token, "{now} {now + 1000h} 3")
+      @guests.push(Lodger { token, apartment, until, invited })
+    }
+    :check_out(choice) => {
+      guest = @manage(apartments[choice], "CHECKOUT {apartments[choice]}") else return
+      @guests[guest].until = now
+    }
+    :move_end(choice, length) => {
+      until = now + 2m * (length + 1)
+      guest = @manage(apartments[choice], "UNTIL {apartments[choice]} {until}") else return
+      @guests[guest].until = until
+    }
+    :move(from, to) => @move(apartments[from], apartments[to])
+    :call(choice) => {
+      id = @bench.ask("gate", "CALL {apartments[choice]}")
+      @bench.ask("gate", "HANGUP {id}")
+      guest = @guest_in(apartments[choice]) else return
+      expect @bench.hears(@guests[guest].token) == "RING {id} gate {apartments[choice]}\nQUIET {id}"
+    }
+    :enter(choice) => @enter(pick(choice, @guests.size))
+    :walk_on(choice) => @walk_on(pick(choice, @visitors.size))
+    :wait(minutes) => @bench.wait(1m * minutes)
+    :sweep => {
+      @bench.state.stays.remove_ended(now)
+      @bench.state.invitations.remove_ended(@bench.state.stays, now)
+    }
+  }
+}
+
+test "stays, calls, invitations and visitors follow a guest through any moves" (
+  head_start: Choice,
+  steps: List<Happening>,
+) {
+  set_time_limit(120s)
+  var hotel = Hotel { bench: Bench() }
+  for step in [Happening.check_in(0, 1), Happening.check_in(3, 3), Happening.enter(0)] {
+    hotel.take_step(step)
+  }
+
+  for _ in 0..=head_start { hotel.walk_on(0) }
+  for step in steps {
+    hotel.take_step(step)
+    staying = hotel.guests.filter(guest => hotel.is_staying(guest))
+    expect hotel.bench.ask("desk", "STAYS")
+      == staying.map(guest => "{guest.apartment}={guest.until}").sorted().join(" ")
+    for guest in copy hotel.guests {
+      expect hotel.bench.hears(guest.token)
+        == if hotel.is_staying(guest) { "" } else { "BYE checked_out" }
+    }
+  }
+
+  for number in 0..hotel.visitors.size { hotel.walk_on(number) }
+  for number, guest in copy hotel.guests {
+    hotel.enter(number)
+    if hotel.is_staying(guest) {
+      expect hotel.bench.sign_in("latecomer", guest.token) == "OK {guest.apartment}"
+    }
+  }
+}
