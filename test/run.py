@@ -50,7 +50,7 @@ class Device:
         self.socket = socket.create_connection(("127.0.0.1", PORT), timeout=60)
         self.lines = self.socket.makefile("r")
         self.greeting = greeting
-        self.ask(greeting)
+        self.welcome = self.ask(greeting)
 
     def send(self, line):
         self.socket.sendall(f"{line}\n".encode())
@@ -159,6 +159,28 @@ def check_invitations(panels, guests, restart):
         assert all(panel.ask(f"PASS {canceled}", "ERR") == ["denied"] for canceled in codes)
 
 
+def check_moves(greetings, restart):
+    """One guest leaves, and each of the others is moved next door, with all their invitations."""
+    desk = Device(f"DESK {token('desk')}")
+    names = list(APARTMENTS)
+    desk.ask(f"CHECKOUT {names[0]}")
+    guests = {to: Device(greetings[source]) for to, source in zip(names, names[1:])}
+    listed = {to: guest.ask("INVITES") for to, guest in guests.items()}
+
+    began = time.monotonic()
+    for to, source in zip(names, names[1:]):
+        desk.ask(f"MOVE {source} {to}")
+        assert guests[to].wait_for("MOVED") == [to]
+    print(f"{len(guests)} moves took {time.monotonic() - began:.1f} s")
+
+    restart()
+    desk = Device(desk.greeting)
+    assert [word.split("=")[0] for word in desk.ask("STAYS")] == sorted(guests)
+    for to, guest in guests.items():
+        handset = Device(guest.greeting)
+        assert handset.welcome == [to] and handset.ask("INVITES") == listed[to]
+
+
 def main():
     _, most_files = resource.getrlimit(resource.RLIMIT_NOFILE)
     resource.setrlimit(resource.RLIMIT_NOFILE, (most_files, most_files))
@@ -181,6 +203,7 @@ def main():
         assert server.stdout.readline().startswith(b"listening")
         panels, guests = check_busy_tower()
         check_invitations(panels, guests, restart)
+        check_moves({name: guest.greeting for name, guest in guests.items()}, restart)
         server.terminate()
         assert server.wait(30) == 0
     finally:
