@@ -108,6 +108,9 @@ pub fn Stays.is_staying(self, guest: Guest, now: Moment) -> Bool {
       and now < stay.until
   }
 
+  // The timer asks this for every invitation, and most guests are found faster without the index.
+  first = guest.first_apartment
+  if @current(first, now)?.guest(first) == guest { return true }
   @find(guest) is some((_, stay)) and now < stay.until
 }
 
