@@ -35,6 +35,7 @@ pub fn admit(
   }
 
   claim state.visits.differs_only_at(old state.visits, id)
+  claim succeeds or fails Refusal.no_route
 
   if state.visits.has(id) { panic("an id is random, so no other visit has it") }
 
@@ -94,7 +95,7 @@ pub spec fn is_good_invitation(state: State, code_hash: Hash, now: Moment) -> Bo
   any id: InvitationId {
     state.invitations.row(id) is some(invitation)
       and is_open_for(invitation, code_hash, now)
-      and state.stays.is_staying(invitation.guest, now)
+      and state.stays.has_stay(invitation.guest, now)
   }
 }
 
@@ -118,7 +119,7 @@ pub spec fn took_invitation(
   any id: InvitationId {
     before.invitations.row(id) is some(invitation)
       and is_open_for(invitation, code_hash, now)
-      and before.stays.is_staying(invitation.guest, now)
+      and before.stays.has_stay(invitation.guest, now)
       and has_lost_use(invitation, after.invitations.row(id))
       and after.invitations.differ_only_at(before.invitations, id)
       and building.area_of_panel(panel) is some(start)
@@ -150,7 +151,7 @@ spec fn has_lost_use(before: Invitation, after: Invitation?) -> Bool {
 pub spec fn goal_of(state: State, building: Building, host: Host, step_free: Bool) -> Goal? {
   match host {
     :guest(guest) => Goal {
-      area: try building.area_of_apartment(try state.stays.apartment_of(guest)),
+      area: try building.area_of_apartment(try state.stays.home_of(guest)),
       step_free,
     }
     :desk => Goal { area: building.front_desk, step_free }
@@ -160,7 +161,7 @@ pub spec fn goal_of(state: State, building: Building, host: Host, step_free: Boo
 // A visit keeps to its goal while its host is in the apartment that its passes were issued for.
 spec fn goal_now(state: State, building: Building, visit: Visit) -> Goal? {
   :guest(guest) = visit.host else return visit.goal
-  if state.stays.apartment_of(guest) == (visit.moved_to else guest.first_apartment) {
+  if state.stays.home_of(guest) == (visit.moved_to else guest.first_apartment) {
     visit.goal
   } else {
     goal_of(state, building, visit.host, visit.goal.step_free)
@@ -196,7 +197,11 @@ pub spec fn is_saved(
 ) -> Bool {
   visit = state.visits.row(id) else return passes.is_empty()
   (visit.host, visit.goal, visit.invitation, visit.since) == (host, goal, invitation, now)
-    and visit.moved_to == state.moved_to(host)
+    and match host {
+      :guest(guest) => state.stays.home_of(guest) == (visit.moved_to else guest.first_apartment)
+        and visit.moved_to != guest.first_apartment
+      :desk => visit.moved_to is none
+    }
     and visit.has_just(passes)
 }
 
@@ -254,7 +259,7 @@ pub fn show_pass(
   claim every id: CallId {
     if (old state).visits.row(id) is some(visit)
         and is_next_pass(visit, building, panel, code_hash, now)
-        and (if visit.host is :guest(guest) { state.stays.is_staying(guest, now) })
+        and (if visit.host is :guest(guest) { state.stays.has_stay(guest, now) })
         and building.area_of_panel(panel) is some(here)
         and goal_now(old state, building, visit) is some(goal)
         and is_way(visit.doors(), building, (old state).closed(), here, goal) {
@@ -273,12 +278,7 @@ pub fn show_pass(
   door = building.doors.get(name) else fail Refusal.denied
   if door.panel_name() != panel { fail Refusal.denied }
 
-  goal = if state.moved_to(visit.host) == visit.moved_to {
-    visit.goal
-  } else {
-    Goal { ..visit.goal, area: find_host(state, building, visit.host) }
-  }
-
+  goal = find_goal(state, building, visit)
   if not can_go_on(visit, building, state.closed(), door.from, goal) {
     passes =
       send_on_way(edit state, building, id, visit.host, door.from, goal, visit.invitation, now)
@@ -288,6 +288,19 @@ pub fn show_pass(
   visit.use_up(code_hash, now)
   save(edit state, id, visit)
   :open(door)
+}
+
+// Returns where a visit leads now, which is after its host if they've been moved.
+fn find_goal(state: State, building: Building, visit: Visit) -> Goal {
+  claim if succeeds {
+    goal_now(state, building, visit) == result
+  } else {
+    fails Refusal.no_route and goal_now(state, building, visit) is none
+  }
+
+  :guest(guest) = visit.host else return visit.goal
+  if state.apartment_of(guest) == (visit.moved_to else guest.first_apartment) { return visit.goal }
+  Goal { ..visit.goal, area: find_host(state, building, visit.host) }
 }
 
 // Whether the doors that a visit has left are all still in the plan, and lead to this goal.
@@ -309,7 +322,7 @@ pub spec fn is_good_pass(
   any id: CallId {
     state.visits.row(id) is some(visit)
       and is_next_pass(visit, building, panel, code_hash, now)
-      and (if visit.host is :guest(guest) { state.stays.is_staying(guest, now) })
+      and (if visit.host is :guest(guest) { state.stays.has_stay(guest, now) })
   }
 }
 
@@ -328,7 +341,7 @@ pub spec fn took_pass(
   any id: CallId {
     before.visits.row(id) is some(visit)
       and is_next_pass(visit, building, panel, code_hash, now)
-      and (if visit.host is :guest(guest) { before.stays.is_staying(guest, now) })
+      and (if visit.host is :guest(guest) { before.stays.has_stay(guest, now) })
       and after.visits.differs_only_at(before.visits, id)
       and building.area_of_panel(panel) is some(here)
       and goal_now(before, building, visit) is some(goal)

@@ -115,7 +115,7 @@ pub fn Invitations.remove_ended(edit self, stays: Stays, now: Moment) {
   claim every id: InvitationId {
     if (old self).row(id) is some(was)
         and now < was.terms.until
-        and stays.is_staying(was.guest, now) {
+        and stays.has_stay(was.guest, now) {
       @row(id) == was
     } else {
       @row(id) is none
@@ -126,12 +126,11 @@ pub fn Invitations.remove_ended(edit self, stays: Stays, now: Moment) {
   var ended = List<InvitationId>()
   for row in @by_id.all() {
     invariant every id in ended {
-      @by_id.row(id) is some(was) and not (was.is_live(now) and stays.is_staying(was.guest, now))
+      @by_id.row(id) is some(was) and not (was.is_live(now) and stays.has_stay(was.guest, now))
     }
 
     invariant every id: InvitationId {
-      if @by_id.row(id) is some(was)
-          and not (was.is_live(now) and stays.is_staying(was.guest, now)) {
+      if @by_id.row(id) is some(was) and not (was.is_live(now) and stays.has_stay(was.guest, now)) {
         ended.has(id) or _rest.rows_left().has(id)
       }
     }

@@ -18,7 +18,7 @@ import ./stays { Guest }
 // Returns the reply.
 pub fn join(edit state: State, session: SessionId, party: Party, now: Moment) -> Text {
   // A guest whose stay is over can't sign in, and a session speaks for whoever did.
-  claim if party is :guest(guest) and not (old state).stays.is_staying(guest, now) { fails }
+  claim if party is :guest(guest) and not (old state).stays.has_stay(guest, now) { fails }
   claim if succeeds { state.sessions.party_of(session) == party }
   claim state.saves_same_as(old state)
   claim if party is not :panel(_) { is_hidden(old state, state) }
@@ -159,13 +159,8 @@ pub fn run(
   // The one reply that unlocks a door is only given for a good pass, at that door's own panel.
   claim if succeeds and result.starts_with("OPEN") { request is :show_pass(_) }
   claim if succeeds and request is :show_pass(code) {
-    (old state).sessions.party_of(session) is some(:panel(panel)) and any outcome: Admission {
-      admission.took_pass(old state, state, building, panel, secrets.hash(code), now, outcome)
-        and match outcome {
-          :open(door) => result == "OPEN {door.name}"
-          :detour(passes) => result == protocol.pass_listing("DETOUR", passes)
-        }
-    }
+    (old state).sessions.party_of(session) is some(:panel(panel))
+      and answers_pass(old state, state, building, panel, code, now, result)
   }
 
   // Visitors see nothing of any request but these.
@@ -177,16 +172,41 @@ pub fn run(
   // What the desk is told has been done, has been.
   claim if succeeds and request is :manage(:check_out(apartment)) {
     every guest: Guest, time: Moment {
-      (old state).stays.apartment_of(guest) != apartment or not state.stays.is_staying(guest, time)
+      (old state).stays.apartment_of(guest) != apartment or not state.stays.has_stay(guest, time)
     }
   }
 
   claim if succeeds
       and request is :manage(:check_in(apartment, until) | :move_end(apartment, until)) {
     every guest: Guest, time: Moment {
-      if state.stays.apartment_of(guest) == apartment and state.stays.is_staying(guest, time) {
+      if state.stays.apartment_of(guest) == apartment and state.stays.has_stay(guest, time) {
         time < until
       }
+    }
+  }
+
+  claim if succeeds and request is :manage(:move_guest(from, to)) {
+    stays.has_moved(old state.stays, state.stays, from, to)
+      and stays.keeps_every_stay(old state.stays, state.stays, now)
+      and every other: SessionId {
+        ((old state).sessions.party_of(other) is some(:guest(guest))
+            and (old state).stays.guest_in(from) == guest)
+          or state.sessions.agrees_on(old state.sessions, other)
+      }
+  }
+
+  // The desk's move is refused for these reasons, in this order, and for no other.
+  claim if request is :manage(:move_guest(from, to))
+      and (old state).sessions.party_of(session) == :desk
+      and (old state).sessions.goodbye_of(session) is none {
+    if building.area_of_apartment(to) is none {
+      fails Refusal.no_such_apartment
+    } else if not (old state).stays.is_occupied(from, now) {
+      fails Refusal.vacant
+    } else if (old state).stays.is_occupied(to, now) {
+      fails Refusal.occupied
+    } else {
+      succeeds
     }
   }
 
@@ -221,6 +241,24 @@ spec fn may_send(party: Party, request: Request) -> Bool {
   }
 }
 
+spec fn answers_pass(
+  before: State,
+  after: State,
+  building: Building,
+  panel: Name,
+  code: Str,
+  now: Moment,
+  reply: Str,
+) -> Bool {
+  any outcome: Admission {
+    admission.took_pass(before, after, building, panel, secrets.hash(code), now, outcome)
+      and match outcome {
+        :open(door) => reply == "OPEN {door.name}"
+        :detour(passes) => reply == protocol.pass_listing("DETOUR", passes)
+      }
+  }
+}
+
 spec fn party_of(host: Host) -> Party {
   match host {
     :guest(guest) => :guest(guest)
@@ -237,6 +275,16 @@ fn run_for_panel(
   now: Moment,
 ) -> Text {
   claim if succeeds and request is not :show_pass(_) { not result.starts_with("OPEN") }
+  claim if succeeds and request is :show_pass(code) {
+    answers_pass(old state, state, building, panel, code, now, result)
+  }
+
+  claim state.sessions.has_same_parties(old state.sessions)
+  claim if request is :call(_) | :show_pass(_) | :enter(_, _) {
+    never fails Refusal.not_allowed
+  } else {
+    fails and identical(state, old state)
+  }
 
   match request {
     :call(dial) => {
@@ -273,6 +321,12 @@ fn run_for_guest(
   now: Moment,
 ) -> Text {
   claim if succeeds { not result.starts_with("OPEN") }
+  claim state.sessions.has_same_parties(old state.sessions)
+  claim if may_send(:guest(guest), request) and request is not :ping | :say(_, _) | :hang_up(_) {
+    never fails Refusal.not_allowed
+  } else {
+    fails and identical(state, old state)
+  }
 
   match request {
     :invite(terms) => {
@@ -300,6 +354,12 @@ fn run_for_host(
   now: Moment,
 ) -> Text {
   claim if succeeds { not result.starts_with("OPEN") }
+  claim state.sessions.has_same_parties(old state.sessions)
+  claim if request is :answer(_) | :decline(_) | :revoke(_) | :approve(_) {
+    never fails Refusal.not_allowed
+  } else {
+    fails and identical(state, old state)
+  }
 
   match request {
     :answer(id) => switchboard.answer(edit state, session, host, id, now)

@@ -182,7 +182,7 @@ pub fn State.apartment_of(self, guest: Guest) -> Name {
 // Returns a guest's apartment, unless it's the one that they checked into.
 pub fn State.moved_to(self, host: Host) -> Name? {
   :guest(guest) = host else return none
-  apartment = try @stays.apartment_of(guest)
+  apartment = @apartment_of(guest)
   if apartment == guest.first_apartment { none } else { apartment }
 }
 
@@ -210,14 +210,14 @@ pub spec fn State.saves_same_as(self, other: State) -> Bool {
 }
 
 pub spec fn State.is_former_guest(self, session: SessionId, now: Moment) -> Bool {
-  @sessions.party_of(session) is some(:guest(guest)) and not @stays.is_staying(guest, now)
+  @sessions.party_of(session) is some(:guest(guest)) and not @stays.has_stay(guest, now)
 }
 
 // Returns who a session speaks for now. A connection can outlast a stay, so this is asked before
 // every request and every delivery.
 pub fn State.identify(self, session: SessionId, now: Moment) -> Party fails Goodbye {
   claim if @is_former_guest(session, now) { fails }
-  claim if succeeds and result is :guest(guest) { @stays.is_staying(guest, now) }
+  claim if succeeds and result is :guest(guest) { @stays.has_stay(guest, now) }
 
   party = @sessions.signed_in_as(session)
   if party is :guest(guest) and not @stays.is_staying(guest, now) { fail Goodbye.checked_out }

@@ -56,6 +56,28 @@ fn Stays.is_to_come(self, guest: Guest) -> Bool {
   guest.stay_number > @last_number(guest.first_apartment)
 }
 
+// This is `is_staying` for claims, with no index.
+pub spec fn Stays.has_stay(self, guest: Guest, now: Moment) -> Bool {
+  any apartment: Name {
+    @by_apartment.row(apartment) is some(stay)
+      and stay.guest(apartment) == guest
+      and now < stay.until
+  }
+}
+
+// And this is `apartment_of`.
+pub spec fn Stays.home_of(self, guest: Guest) -> Name? {
+  opaque
+
+  claim if result is some(apartment) {
+    @guest_in(apartment) == guest
+  } else {
+    every apartment: Name { @guest_in(apartment) != guest }
+  }
+
+  (try @by_apartment.entries().first_where(row => row.1.guest(row.0) == guest)).0
+}
+
 pub spec fn Stays.has_left(self, guest: Guest) -> Bool {
   guest.stay_number <= @last_number(guest.first_apartment)
     and every apartment: Name { @guest_in(apartment) != guest }
@@ -81,9 +103,32 @@ pub spec fn readmits_nobody(before: Stays, after: Stays) -> Bool {
 // hasn't been removed yet.
 pub spec fn revives_nobody(before: Stays, after: Stays, now: Moment) -> Bool {
   every guest: Guest {
-    if after.is_staying(guest, now) {
-      before.is_staying(guest, now) or guest.stay_number > before.last_number(guest.first_apartment)
+    if after.has_stay(guest, now) { before.has_stay(guest, now) or before.is_to_come(guest) }
+  }
+}
+
+pub spec fn Stays.is_occupied(self, apartment: Name, now: Moment) -> Bool {
+  @by_apartment.row(apartment) is some(stay) and now < stay.until
+}
+
+// The guest of `from` is in `to` instead, with the same token and end. No other apartment changes.
+pub spec fn has_moved(before: Stays, after: Stays, from: Name, to: Name) -> Bool {
+  before.by_apartment.row(from) is some(was)
+    and after.by_apartment.row(from) is none
+    and after.by_apartment.row(to) is some(stay)
+    and (stay.guest(to), stay.token_hash, stay.until)
+      == (was.guest(from), was.token_hash, was.until)
+    and every other: Name {
+      other == from
+        or other == to
+        or after.by_apartment.row(other) == before.by_apartment.row(other)
     }
+}
+
+// Nobody gains or loses a moment of the time that they have left.
+pub spec fn keeps_every_stay(before: Stays, after: Stays, now: Moment) -> Bool {
+  every guest: Guest, time: Moment {
+    if now <= time { after.has_stay(guest, time) == before.has_stay(guest, time) }
   }
 }
 
@@ -95,18 +140,26 @@ fn Stays.current(self, apartment: Name, now: Moment) -> Stay? {
 
 // Returns a guest's apartment and stay, even if their time is up.
 fn Stays.find(self, guest: Guest) -> (Name, Stay)? {
+  claim if result is some((apartment, stay)) {
+    @by_apartment.row(apartment) == stay and stay.guest(apartment) == guest
+  }
+
+  claim every apartment: Name {
+    if @guest_in(apartment) == guest { result is some((found, _)) and found == apartment }
+  }
+
   @by_apartment.find(it => it.guest, guest.key())
 }
 
-pub fn Stays.apartment_of(self, guest: Guest) -> Name? { (try @find(guest)).0 }
+pub fn Stays.apartment_of(self, guest: Guest) -> Name? {
+  claim result == @home_of(guest)
+
+  (try @find(guest)).0
+}
 
 pub fn Stays.is_staying(self, guest: Guest, now: Moment) -> Bool {
   claim if @has_left(guest) { not result }
-  claim result == any apartment: Name {
-    @by_apartment.row(apartment) is some(stay)
-      and stay.guest(apartment) == guest
-      and now < stay.until
-  }
+  claim result == @has_stay(guest, now)
 
   // The timer asks this for every invitation, and most guests are found faster without the index.
   first = guest.first_apartment
@@ -133,7 +186,7 @@ pub fn Stays.holder_of(self, token_hash: Hash) -> Guest? {
 pub fn Stays.check_in(edit self, apartment: Name, token_hash: Hash, until: Moment, now: Moment) {
   claim readmits_nobody(old self, self)
   claim if succeeds {
-    @is_staying(Guest { first_apartment: apartment, stay_number: @last_number(apartment) }, now)
+    @has_stay(Guest { first_apartment: apartment, stay_number: @last_number(apartment) }, now)
   }
 
   if @current(apartment, now) is not none { fail Refusal.occupied }
@@ -149,13 +202,13 @@ pub fn Stays.check_out(edit self, apartment: Name, now: Moment) {
   // The apartment's guest has left for good, even if the clock is later set back.
   claim if succeeds {
     every guest: Guest, time: Moment {
-      (old self).apartment_of(guest) != apartment or not @is_staying(guest, time)
+      (old self).apartment_of(guest) != apartment or not @has_stay(guest, time)
     }
   }
 
   claim if succeeds and (old self).is_numbered() {
     every guest: Guest {
-      if (old self).apartment_of(guest) == apartment and (old self).is_staying(guest, now) {
+      if (old self).apartment_of(guest) == apartment and (old self).has_stay(guest, now) {
         @has_left(guest)
       }
     }
@@ -177,6 +230,11 @@ pub fn Stays.move_end(edit self, apartment: Name, until: Moment, now: Moment) {
 // Gives a guest another apartment, for the rest of the same stay.
 pub fn Stays.move_guest(edit self, from: Name, to: Name, now: Moment) -> Guest {
   claim readmits_nobody(old self, self)
+  claim if succeeds {
+    has_moved(old self, self, from, to) and @guest_in(to) == result
+  }
+
+  claim if succeeds { keeps_every_stay(old self, self, now) }
 
   stay = @current(from, now) else fail Refusal.vacant
   if @current(to, now) is not none { fail Refusal.occupied }

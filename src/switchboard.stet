@@ -141,6 +141,13 @@ pub fn ring_newcomer(edit state: State, session: SessionId, at: Callee) {
 // Tells a guest's handsets that they've been moved. A call stays with the apartment that was
 // dialed, so they stop ringing for the old one's, and start for the new one's.
 pub fn announce_move(edit state: State, guest: Guest, from: Name, to: Name) {
+  claim identical(state, State { ..old state, sessions: state.sessions })
+  claim state.sessions.has_same_parties(old state.sessions)
+  claim every id: SessionId {
+    (old state).sessions.party_of(id) == :guest(guest)
+      or state.sessions.agrees_on(old state.sessions, id)
+  }
+
   party = Party.guest(guest)
   state.sessions.tell_party(party, :moved(to))
   for (id, _) in calls_ringing(state, :apartment(from)) {
@@ -269,6 +276,11 @@ fn publish(edit state: State, id: CallId, take after: Call) {
 }
 
 fn tell_callee(edit state: State, callee: Callee, notice: Notice) {
+  claim state.sessions.has_same_parties(old state.sessions)
+  claim every id: SessionId {
+    if privacy.is_panel(old state, id) { state.sessions.agrees_on(old state.sessions, id) }
+  }
+
   if state.party_at(callee) is some(party) { state.sessions.tell_party(party, notice) }
 }
 
