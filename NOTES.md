@@ -58,7 +58,8 @@
 - If a restart takes a later door of a visit out of the plan, the visitor gets a detour. If it's
   their next door, their pass is denied and they have to call again.
 - Closures and visits go by the names that they were made with. So a closed place that a new plan
-  renames is open again, and a visit under way still leads to where its apartment used to be.
+  renames is open again, and a visit under way still leads to where its apartment used to be, unless
+  its host is moved.
 - After a write fails, every request and sign-in is refused until the store has recovered, and a
   device that's due a notice then is disconnected. That includes calls.
 - A door stays shut if the use of its pass can't be saved. If a panel misses its `OPEN`, the pass is
@@ -85,8 +86,9 @@
 - After `MOVED`, the handsets get `QUIET` for each call that's ringing the old apartment, and `RING`
   for each that's ringing the new one. The visitors notice nothing.
 - A call that the guest has picked up goes on, and their approval leads to the new apartment.
-- While a guest is in another apartment than when a visit began, that visit leads to where they are,
-  by the plan of that moment. Unless its passes end there anyway, the next one that's shown gets a
-  detour, or `ERR no_route`. That spends no use, and the guest can still revoke the visit.
+- While a guest is in another apartment than a visit's passes were issued for, that visit leads to
+  where they are, by the plan of that moment. Unless its passes end there anyway, the next one
+  that's shown gets a detour, or `ERR no_route`. That spends no use, and the guest can still revoke
+  the visit.
 - A visitor who is already outside the new apartment gets a `DETOUR` with no passes, and their visit
   is over.

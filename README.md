@@ -14,8 +14,8 @@ private network or behind a TLS proxy.
 
 Each variable lists `name:token` pairs. In a real building, write 16 random bytes in hex for each.
 Stays, closures, invitations and passes are saved in the data folder. A restart drops the calls in
-progress. Data from before invitations opens as it is, but once one has been made, a build from
-before them won't start on it.
+progress. Older data opens as it is. But once an invitation has been made, or a guest moved, a build
+from before that feature won't start on the data.
 
 To try it, open four connections, as with `nc 127.0.0.1 7400`. Use the values that you get in place
 of the words in angle brackets.
@@ -76,7 +76,7 @@ refused request changes nothing, but after `ERR unavailable` it may or may not h
 | From | Request | What it does |
 |-|-|-|
 | panel | `CALL apartment [step-free]` | Rings the guest for 30 s, and then the desk for 30 s. `CALL desk` rings just the desk. Replies `OK id` |
-| panel | `PASS code` | Replies `OPEN door`, the only line that unlocks anything. If the way ahead has closed, it replies `DETOUR door=code …` with new passes, or `ERR no_route` |
+| panel | `PASS code` | Replies `OPEN door`, the only line that unlocks anything. If the way ahead has closed, or the host has been moved off it, it replies `DETOUR door=code …` with new passes, or `ERR no_route` |
 | panel | `ENTER code [step-free]` | Spends one use of an invitation, even during a call. Replies `OK visit door=code …` with the passes that its guest's approval would give, or `ERR no_route`. Any code that isn't good now gets `ERR denied` |
 | guest, desk | `ANSWER id` | Picks up, for at most 3 minutes |
 | guest, desk | `DECLINE id` | Stops the ringing, without telling the visitor |
@@ -89,6 +89,7 @@ refused request changes nothing, but after `ERR unavailable` it may or may not h
 | either end | `HANGUP id` | Ends the call |
 | desk | `CHECKIN apartment time` | Starts a stay that ends at that RFC 3339 time. Replies `OK token`, for the guest's handsets |
 | desk | `UNTIL apartment time` | Moves the end of a stay |
+| desk | `MOVE from to` | Moves a guest to a vacant apartment. The stay keeps its token, its end, its invitations and its handsets |
 | desk | `CHECKOUT apartment` | Ends a stay now |
 | desk | `CLOSE place`, `REOPEN place` | Closes or reopens a door or an area |
 | desk | `STAYS`, `CLOSURES` | Replies `OK apartment=until …` or `OK place=since …` |
@@ -101,6 +102,7 @@ Notices can arrive at any time, including just before a reply.
 | guest, desk | `RING id panel dialed [step-free]` | Start ringing |
 | guest, desk | `QUIET id` | Stop ringing |
 | guest | `ARRIVED id visit panel` | Someone has used that invitation |
+| guest | `MOVED apartment` | The desk has moved them there |
 | panel | `TRANSFERRED id`, `ANSWERED id` | The call has gone to the desk, or been picked up |
 | panel | `PASSES id door=code …` | Give these to the visitor, for example as QR codes. They have 3 minutes to reach each door |
 | either end | `HEAR id text`, `ENDED id` | The other end spoke, or the call is over |
@@ -134,13 +136,15 @@ stay, an invitation or a pass last longer.
   open. That takes the code out of its visit, and leaves other visits alone.
 - `admission.show_pass` accepts every such code. That a panel's `PASS` gets there is only tested.
 - No door opens if it's closed, leads into a closed area, or has steps on a step-free visit.
-- A detour replaces all of a visit's passes with newly drawn ones, from that panel to the same goal.
+- A detour replaces all of a visit's passes with newly drawn ones, from that panel to the same goal,
+  unless its host has been moved (see below).
 - Only its own host can revoke a visit, and that removes all of its passes. The timer removes just
   the visits that have expired. No request but `APPROVE`, `PASS`, `REVOKE`, `ENTER` and `UNINVITE`
   touches a pass.
 - No change to the store begins a visit, except as it ends a call that this host had, or spends a
   use of their invitation within its window. None edits a visit that has expired or whose host has
-  left, or gives one another host, goal or invitation.
+  left, or gives one another host or invitation. None changes its goal unless its host is in another
+  apartment than its passes were issued for.
 
 **Invitations**
 
@@ -152,13 +156,26 @@ stay, an invitation or a pass last longer.
 - It begins one visit, with newly drawn passes for an open route from that panel to the guest's own
   area. The route has no steps if either end asked for that. Those are the passes in the reply, and
   all that's said of passes above holds for them. Nothing is queued for any device but that
-  apartment's handsets.
+  guest's handsets.
 - Every other code gets `ERR denied`, whatever is closed, and no good one does. When
   `admission.enter` refuses, it changes nothing.
 - An `UNINVITE` that's answered `OK` has removed its sender's invitation and all of their visits
   from it, and no others. `admission.withdraw` succeeds just when that invitation is live, or one of
   those visits is under way.
 - The timer removes just the invitations that are over, or whose stay is.
+
+**Moves**
+
+- The desk's `MOVE` is refused just when `to` isn't in the plan, `from` is vacant or `to` is
+  occupied, with the first of those reasons.
+- Otherwise the same guest is in `to`, with the same token and end, `from` is vacant, and no other
+  apartment changes. Nobody gains or loses any of the time that they have left. No invitation or
+  pass is touched, and nothing is queued for any device but that guest's handsets.
+- No change to the store gives anyone an apartment whose guest is still staying, or changes a stay's
+  token, or its end while moving it.
+- Approvals and invitations lead to where the guest is now. If that's another apartment than a
+  visit's passes were issued for, a pass opens its door only if they end at the new apartment's
+  area, and a detour leads there.
 
 **Who may do what**
 
@@ -177,14 +194,15 @@ any way in who is staying, which handsets are connected, and who has declined.
 - Each request from that panel gets the same reply or refusal in both, given the same random call
   id, and they go on looking the same. That leaves out a call that has been picked up, and a pass or
   an invitation that's good in either. So one whose host has left is denied like any other bad one.
-  A good invitation shows that its stay goes on, even if it gets `ERR no_route`.
+  A good invitation shows that its stay goes on, even if it gets `ERR no_route`. The doors
+  that it or a good pass leads to can show that its host has been moved.
 - If the panel has one call, which hasn't been picked up, it's transferred or ended on the same tick
   in both, with the same notice.
-- A check-in, a checkout, a change of dates, a closure, a decline, a revocation, and making, using
-  or withdrawing an invitation queue nothing for any panel, and change no call in a way that it can
-  see. Nor does a handset that signs in, reads its notices, or disconnects outside a call. But a
-  call that a handset has picked up ends when a checkout or a newer handset disconnects it, and the
-  visitor sees that as a hang-up.
+- A check-in, a checkout, a move, a change of dates, a closure, a decline, a revocation, and making,
+  using or withdrawing an invitation queue nothing for any panel, and change no call in a way that
+  it can see. Nor does a handset that signs in, reads its notices, or disconnects outside a call.
+  But a call that a handset has picked up ends when a checkout or a newer handset disconnects it,
+  and the visitor sees that as a hang-up.
 
 Each of those is about one step. Whole runs, with the desk answering and approving, are only tested.
 
@@ -193,6 +211,7 @@ Each of those is about one step. Whole runs, with the desk answering and approvi
 - On every search, that the route is unbroken, open, and ends at the destination. The proofs about
   routes above rest on this check.
 - On every change, that a visit only loses its next pass, or has them all replaced by other codes.
+- On every change, that no guest is in two apartments. The store's unique index does that.
 
 **Only tested:**
 
@@ -213,7 +232,11 @@ Each of those is about one step. Whole runs, with the desk answering and approvi
   checkout that races them.
 - That invitations, spent uses and withdrawals outlast crashes and power failures, that panels which
   race for a use don't both get it, and arrivals against a withdrawal or a checkout that races them.
-- A tower of 2,000 handsets, 202 panels and 40,000 invitations, on the built program (test/run.py).
+- That a moved guest's handsets stay signed in, get `MOVED`, and ring for the new apartment's calls
+  and not the old one's, and that a later one gets `OK to`. That moves outlast crashes and power
+  failures, and desks that race. A model of moves is compared with the relay over whole runs.
+- A tower of 2,000 handsets, 202 panels and 40,000 invitations, in which every guest but one is
+  moved, on the built program (test/run.py).
 
 **Assumed:** that nobody can guess a random 128-bit code or token, and that no code, token or
 id is drawn twice.
@@ -222,6 +245,7 @@ id is drawn twice.
 
 talk.stet runs each connection, and makes each request one change to the store, by way of
 relay.stet. switchboard.stet handles calls, admission.stet doors and arrivals, and desk.stet the
-desk's commands. invitations.stet keeps the invitations. presence.stet ends a session when its
-connection closes, and timers.stet acts on time limits once a second. state.stet has the rules that
-every change to the store is held to, and privacy.stet is only proofs.
+desk's commands. stays.stet knows who is in which apartment, and invitations.stet keeps the
+invitations. presence.stet ends a session when its connection closes, and timers.stet acts on time
+limits once a second. state.stet has the rules that every change to the store is held to, and
+privacy.stet is only proofs.
