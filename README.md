@@ -111,9 +111,13 @@ Notices can arrive at any time, including just before a reply.
 
 The proofs are about the functions that carry out requests and act on time limits, for calls that
 don't panic. They rely on the store's own guarantees. They stop short of the connection: that a line
-is parsed correctly, run for the right session at the right time, and answered with just what those
-functions return, is only tested. Times go by the machine's clock, so setting it back can make a
-stay, an invitation or a pass last longer.
+is parsed correctly, run for the right device at the right time, and answered with just what those
+functions return, is only tested. So is how passes and notices are written out. Any request can also
+get `ERR unavailable`, if the disk is full or failing. Times go by the machine's clock, so setting
+it back can make a stay, an invitation or a pass last longer.
+
+A *visit* is the passes from one approval or one `ENTER`. Its *host* is the guest or desk that
+approved or invited it. A rule that begins "No change to the store" also binds code written later.
 
 **Former guests**
 
@@ -121,30 +125,32 @@ stay, an invitation or a pass last longer.
   is handed no notice. Their invitations and their visitors' passes are denied. A line that was
   already on its way to a device isn't called back.
 - No change to the store brings back a guest who has checked out, or extends a stay that has run
-  out. That covers changes that are written later. It assumes that the relay made the saved data.
-  A stay that has run out is safe from a clock that's set back once the timer has removed it.
+  out. That assumes that the relay made the saved data. Once the timer has removed a stay that has
+  run out, setting the clock back doesn't revive it.
 
 **Passes**
 
-- A call can be approved only from the apartment or desk that it's ringing, or by the device that
-  answered.
+- A call can be approved only by whoever it's ringing, or by the device that answered.
 - An approval saves one newly drawn pass for each door of an open route from the calling panel to
   that host's own area, and no others. Those are the passes that are queued for that panel. The
   route has no steps if either end asked for that.
-- The only reply that begins with `OPEN` is to a code that's the next of its visit, shown at that
-  door's panel within three minutes, while its host is still staying and the whole way ahead is
-  open. That takes the code out of its visit, and leaves other visits alone.
-- `admission.show_pass` accepts every such code. That a panel's `PASS` gets there is only tested.
+- The only reply that begins with `OPEN` is to the next pass of a visit, shown at that door's panel
+  within three minutes. Its host must still be staying, and the whole way ahead must be open and
+  lead to the visit's destination. That uses the pass up, and leaves other visits alone.
+- The destination is the host's area when the passes were issued, even if a new plan has since put
+  the apartment elsewhere. But while the host is in another apartment, it's that one's area.
+- Every pass that meets those conditions opens its door. That a panel's `PASS` reaches the code that
+  decides this is only tested.
 - No door opens if it's closed, leads into a closed area, or has steps on a step-free visit.
-- A detour replaces all of a visit's passes with newly drawn ones, from that panel to the same goal,
-  unless its host has been moved (see below).
+- A detour replaces all of a visit's passes with newly drawn ones, from that panel to the
+  destination.
 - Only its own host can revoke a visit, and that removes all of its passes. The timer removes just
   the visits that have expired. No request but `APPROVE`, `PASS`, `REVOKE`, `ENTER` and `UNINVITE`
   touches a pass.
 - No change to the store begins a visit, except as it ends a call that this host had, or spends a
   use of their invitation within its window. None edits a visit that has expired or whose host has
-  left, or gives one another host or invitation. None changes its goal unless its host is in another
-  apartment than its passes were issued for.
+  left, or gives one another host or invitation. None changes its destination unless its host has
+  been moved.
 
 **Invitations**
 
@@ -157,11 +163,11 @@ stay, an invitation or a pass last longer.
   area. The route has no steps if either end asked for that. Those are the passes in the reply, and
   all that's said of passes above holds for them. Nothing is queued for any device but that
   guest's handsets.
-- Every other code gets `ERR denied`, whatever is closed, and no good one does. When
-  `admission.enter` refuses, it changes nothing.
+- Every other code gets `ERR denied`, whatever is closed, and no good one does. A refusal spends no
+  use.
 - An `UNINVITE` that's answered `OK` has removed its sender's invitation and all of their visits
-  from it, and no others. `admission.withdraw` succeeds just when that invitation is live, or one of
-  those visits is under way.
+  from it, and no others. It's accepted just when that invitation is live, or one of those visits is
+  under way. That every `UNINVITE` reaches the code that decides this is only tested.
 - The timer removes just the invitations that are over, or whose stay is.
 
 **Moves**
@@ -171,33 +177,32 @@ stay, an invitation or a pass last longer.
 - Otherwise the same guest is in `to`, with the same token and end, `from` is vacant, and no other
   apartment changes. Nobody gains or loses any of the time that they have left. No invitation or
   pass is touched, and nothing is queued for any device but that guest's handsets.
-- No change to the store gives anyone an apartment whose guest is still staying, or changes a stay's
-  token, or its end while moving it.
-- Approvals and invitations lead to where the guest is now. If that's another apartment than a
-  visit's passes were issued for, a pass opens its door only if they end at the new apartment's
-  area, and a detour leads there.
+- No change to the store gives anyone an apartment whose guest is still staying, changes a stay's
+  token, or changes its end while moving it.
+- Approvals and invitations lead to where the guest is now. A pass from before the move opens its
+  door only if its route ends in the new apartment's area, and any detour leads there. There may be
+  no route from where the visitor has got to.
 
 **Who may do what**
 
 - A command is refused unless it's from a kind of device that the table above gives it to. No
   request but the desk's changes a stay or a closure, and none but `REOPEN` lifts a closure.
-- A call is only ever for the apartment that was dialed, or for the desk. Only whoever it's for can
-  pick it up or decline it, and only its two ends can speak on it or hang it up. That nobody else's
-  handset rings, or hears what's said, is only tested.
-- A session never comes to speak for someone other than who signed in.
+- A call is only ever for the desk, or for whoever is now in the apartment that was dialed. After a
+  move or a checkout, that can be the next guest. Only whoever it's for can pick it up or decline
+  it, and only its two ends can speak on it or hang it up. That nobody else's handset rings, or
+  hears what's said, is only tested.
+- A connection never comes to speak for anyone but whoever signed in on it.
 
 **Whether an apartment is empty** ([src/privacy.stet](src/privacy.stet))
 
-Take two states with the same calls, and the same notices waiting for a panel. They may differ in
-any way in who is staying, which handsets are connected, and who has declined.
-
-- Each request from that panel gets the same reply or refusal in both, given the same random call
-  id, and they go on looking the same. That leaves out a call that has been picked up, and a pass or
-  an invitation that's good in either. So one whose host has left is denied like any other bad one.
-  A good invitation shows that its stay goes on, even if it gets `ERR no_route`. The doors
-  that it or a good pass leads to can show that its host has been moved.
-- If the panel has one call, which hasn't been picked up, it's transferred or ended on the same tick
-  in both, with the same notice.
+- The reply to a panel's request doesn't depend on who is staying, which handsets are connected, or
+  who has declined. Nor does what the request does to its call. So a pass or an invitation whose
+  host has left is denied like any other bad one.
+- That leaves out a call that has been picked up, a good pass and a good invitation. Those two show
+  that their host is still staying, even if they get `ERR no_route`. They can also show that the
+  host has been moved, and so that the old apartment may be empty.
+- A panel's call that hasn't been picked up is transferred or ended on the same tick of the timer,
+  with the same notice, whether the apartment is empty, or its guest ignores or declines it.
 - A check-in, a checkout, a move, a change of dates, a closure, a decline, a revocation, and making,
   using or withdrawing an invitation queue nothing for any panel, and change no call in a way that
   it can see. Nor does a handset that signs in, reads its notices, or disconnects outside a call.
