@@ -55,3 +55,56 @@ Both lose a confirmed checkout, and both take damage to the data folder from out
 - If the folder is swapped for a copy while the relay runs, it notices and refuses to save. But a
   `CHECKOUT` sent at once, just after another write, got `OK`, and that token signed in after a
   restart. Half a second later it was refused. So stop the relay before restoring a backup.
+
+## 2027-01-08, at cef9d1b, where the last review didn't look
+
+**One minor bug found.** It loses no data, and opens no door.
+
+### Bug: a ninth handset can replace a newer one, and leave the oldest
+
+NOTES.md says that one handset more than 8 "replaces the oldest". So in both of these, the handsets
+should get `BYE replaced` in the order in which they signed in.
+
+- **The clock is set back** (simulated). Sign in 8 handsets with one token, set the clock back an
+  hour, and sign in a ninth and a tenth. The ninth replaces the first. But the tenth replaces the
+  ninth, a second after it signed in, and the second to eighth stay. So the handset that the guest
+  has just connected is the one that stops ringing.
+- **They sign in quickly** (built program). Sign in 9, each as soon as the last has had `OK 101`. In
+  22 of 100 runs the first stayed, and the second, third or fourth got `BYE replaced`. With 3 ms
+  between them, it was the first in all 100.
+
+### What else was tried
+
+All on the built program, but for the clock, the slow disk and the silence, which were simulated.
+
+- CR LF, a byte at a time, a notice in the middle of a request, a half-closed connection, a bad line
+  after 1,000 queued requests, and 5,000 queued `SAY`s. IPv6, and a month of silence.
+- Panels and handsets that flood the relay, reading or not. Others were answered within 5 ms, the
+  call was transferred on time, and SIGTERM took under 4 s. 600 strangers against 160 slots
+  displaced no device, and a guest could still sign in.
+- Empty, repeated, swapped and odd tokens in the settings. Plans with loops, parallel doors, missing
+  fields, a route of 1,500 doors, and 90,000 doors.
+- 32,000 rounds of a call, a visit, a check-in, a move and a checkout. Memory, open files and the
+  data folder didn't grow.
+- 40 kills as the store began to rewrite its log, among 1.8 million check-ins and checkouts from ten
+  desks. Every confirmed stay signed in afterward, and none of the last 200 checked out did.
+- A second relay taking over the data, a disk that takes 2 to 40 s to sync, and full memory. With
+  memory full, calls were refused for an empty apartment as for a guest's, and `CHECKOUT` worked.
+- 400,000 visits at once. When they all ran out while the relay was down, it answered nobody for
+  13 s after it started, and then went on. No real building would have that many.
+
+### For the owner to decide
+
+Each was seen, and could hurt someone. README.md or NOTES.md allows it.
+
+1. **A clock that's briefly fast ends stays for good.** With the clock two days ahead for 3 s, a
+   guest who was staying until tomorrow got `BYE checked_out`. Once it was put right, `STAYS` was
+   empty. Every such guest needs a new check-in, token and invitations, and the desk isn't told.
+   Should the relay distrust a large jump?
+2. **Setting the clock back can cancel a pass.** After a step back of 2 minutes, a visitor who had
+   just spent an invitation's only use got `ERR denied`, even once the clock was put right. A step
+   of 50 s did no harm. README.md only warns that a pass may last longer.
+3. **A guest who loses their connection during a call can't get back to it.** While the relay still
+   holds the old connection, their new one gets no `RING`, and `APPROVE` gets `ERR no_such_call`.
+   Unless the visitor hangs up, they wait up to 3 minutes, and the call never goes to the desk.
+   Should the stay's other handsets be able to take it?
