@@ -786,3 +786,94 @@ test "a move that can't be saved tells nobody" {
     expect send("desk", "MOVE 201 101") == "OK" and receive("ann") == "MOVED 101"
   })
 }
+
+// ## Several handsets
+
+data Tokens { of_101: Text, of_203: Text }
+
+// Connects the desk, the gate's panel, and the handset "a" in 101. The guest in 203 has none yet.
+fn with_two_stays(scenario: fn(Tokens)) {
+  with_server(() => {
+    connect_desk("desk")
+    connect_panel("gate")
+    of_101 = send("desk", "CHECKIN 101 2099-01-01T11:00:00Z").trim_prefix("OK ")
+    of_203 = send("desk", "CHECKIN 203 2099-01-01T11:00:00Z").trim_prefix("OK ")
+    expect send("a", "GUEST {of_101}") == "OK 101"
+    scenario(Tokens { of_101, of_203 })
+  })
+}
+
+// Has "a" pick up a call from the gate, and returns its id.
+fn picked_up_call() -> Text {
+  id = call("gate", "101")
+  expect send("a", "ANSWER {id}") == "RING {id} gate 101\nOK\nQUIET {id}"
+  expect receive("gate") == "ANSWERED {id}"
+  id
+}
+
+test "a guest whose handset reconnects during a call can still let their visitor in" {
+  with_two_stays(tokens => {
+    id = picked_up_call()
+    expect send("b", "GUEST {tokens.of_101}") == "OK 101"
+    expect send("b", "APPROVE {id}") == "OK gate stairs"
+
+    heard = receive("gate")
+    codes = helpers.codes_in(heard)
+    expect heard == "PASSES {id} gate={codes["gate"]} stairs={codes["stairs"]}\nENDED {id}"
+    expect receive("a") == "ENDED {id}" and receive("b") == ""
+    expect send("gate", "PASS {codes["gate"]}") == "OPEN gate"
+    expect send("a", "APPROVE {id}") == "ERR no_such_call" and send("a", "REVOKE {id}") == "OK"
+  })
+}
+
+test "a guest's other handset can approve the call that they picked up, and do nothing else to it" {
+  with_two_stays(tokens => {
+    expect send("b", "GUEST {tokens.of_101}") == "OK 101"
+    expect send("neighbor", "GUEST {tokens.of_203}") == "OK 203"
+    id = picked_up_call()
+    expect receive("b") == "RING {id} gate 101\nQUIET {id}"
+    for line in ["ANSWER {id}", "DECLINE {id}", "SAY {id} hello", "HANGUP {id}"] {
+      expect send("b", line) == "ERR no_such_call"
+    }
+
+    for other in ["neighbor", "desk"] { expect send(other, "APPROVE {id}") == "ERR no_such_call" }
+    expect send("b", "APPROVE {id} step-free") == "OK gate entrance elevator-1"
+  })
+}
+
+test "after a move, a call that was picked up is its guest's to approve, and not the next guest's" {
+  with_two_stays(tokens => {
+    id = picked_up_call()
+    expect send("desk", "MOVE 101 202") == "OK"
+    _ = connect_guest("next-guest", "101")
+    expect send("next-guest", "APPROVE {id}") == "ERR no_such_call"
+    expect send("b", "GUEST {tokens.of_101}") == "OK 202"
+    expect send("b", "APPROVE {id}") == "OK gate entrance elevator-2 west-door"
+  })
+}
+
+test "a call outlasts another handset's refused approval, but not the handset that picked it up" {
+  with_two_stays(tokens => {
+    id = picked_up_call()
+    expect send("b", "GUEST {tokens.of_101}") == "OK 101"
+    expect send("desk", "CLOSE courtyard") == "OK"
+    expect send("b", "APPROVE {id}") == "ERR no_route"
+    expect send("a", "SAY {id} wait") == "OK" and receive("gate") == "HEAR {id} wait"
+
+    close("a")
+    expect receive("gate") == "ENDED {id}"
+    expect send("desk", "REOPEN courtyard") == "OK"
+    expect send("b", "APPROVE {id}") == "ERR no_such_call"
+  })
+}
+
+test "only the desk that picked a call up can approve it" {
+  with_two_stays(_ => {
+    connect_desk("other-desk")
+    id = call("gate", "desk")
+    expect send("desk", "ANSWER {id}") == "RING {id} gate desk\nOK\nQUIET {id}"
+    expect receive("other-desk") == "RING {id} gate desk\nQUIET {id}"
+    expect send("other-desk", "APPROVE {id}") == "ERR no_such_call"
+    expect send("desk", "APPROVE {id}") == "OK gate entrance\nENDED {id}"
+  })
+}
