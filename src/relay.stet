@@ -107,6 +107,16 @@ pub fn run(
       and (call.visitor == session or call.stage == :talking(session))
   }
 
+  // Nobody else's approval is accepted, and a host is never told that their own call isn't theirs.
+  claim if request is :approve(approval) and (old state).sessions.party_of(session) is some(party) {
+    if not switchboard.may_approve(old state, session, party, approval.id) {
+      fails
+    } else if (old state).sessions.goodbye_of(session) is none
+        and not (old state).is_former_guest(session, now) {
+      succeeds or fails Refusal.no_route
+    }
+  }
+
   claim if succeeds and request is :revoke(id) {
     (old state).visits.row(id) is some(visit)
       and (old state).sessions.party_of(session) == party_of(visit.host)

@@ -61,15 +61,11 @@ pub fn approve(
   approval: Approval,
   now: Moment,
 ) -> List<Name> {
-  // Nobody approves a call that's for someone else.
-  claim if succeeds {
-    (old state).calls.row(approval.id) is some(approved) and match (approved.stage, host) {
-      (:ringing, :guest(guest)) =>
-        approved.callee is :apartment(name) and (old state).stays.guest_in(name) == guest
-      (:ringing, :desk) => approved.callee is :desk
-      (:talking(answerer), _) => answerer == session
-      (:declined | :over, _) => false
-    }
+  // Nobody approves a call that's for someone else, and only a lack of a route stops its own host.
+  claim if may_approve(old state, session, host.party(), approval.id) {
+    succeeds or fails Refusal.no_route
+  } else {
+    fails Refusal.no_such_call
   }
 
   // The visit's passes lead from the calling panel to this host, without steps if either end asked
@@ -103,6 +99,20 @@ pub fn approve(
   state.sessions.tell(call.visitor, :passes(id, passes))
   publish(edit state, id, call)
   passes.map(pass => pass.door)
+}
+
+// A call is its guest's, whichever handset they use. One that a desk has picked up is that desk's.
+pub spec fn may_approve(state: State, session: SessionId, party: Party, id: CallId) -> Bool {
+  call = state.calls.row(id) else return false
+  match (call.stage, party) {
+    (:ringing, :guest(guest)) =>
+      call.callee is :apartment(name) and state.stays.guest_in(name) == guest
+    (:ringing, :desk) => call.callee is :desk
+    (:talking(answerer), :guest(_)) =>
+      answerer == session or state.sessions.party_of(answerer) == party
+    (:talking(answerer), :desk) => answerer == session
+    else => false
+  }
 }
 
 pub fn say(edit state: State, session: SessionId, id: CallId, speech: Speech) {
