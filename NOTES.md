@@ -28,6 +28,7 @@
     or more uses.
 12. I'm in exactly one apartment during my stay, and it has no other guest, even if two desks act at
     once or the relay crashes.
+13. Only my own handsets can approve a call that I've picked up, and only while my stay lasts.
 
 ## Other rules
 - An apartment has one stay at a time, which starts at check-in or is moved there. There are no
@@ -40,6 +41,8 @@
   the first to answer gets the call, and one that declines does so for all.
 - One more than that, or a second connection from a panel, replaces the oldest.
 - A handset that signs in while its apartment is being called starts to ring.
+- A call that has been picked up still has just two ends. The stay's other handsets can approve it,
+  but can't speak on it or hang it up, and aren't told of it or of its end.
 - A panel has one call at a time. A call ends if either end disconnects, is replaced or checks out.
   If that device has stopped reading, this takes up to a second, and it's cut off with no `BYE`.
 - Dialing an apartment that isn't in the plan is refused, since the plan is no secret.

@@ -80,7 +80,7 @@ refused request changes nothing, but after `ERR unavailable` it may or may not h
 | panel | `ENTER code [step-free]` | Spends one use of an invitation, even during a call. Replies `OK visit door=code …` with the passes that its guest's approval would give, or `ERR no_route`. Any code that isn't good now gets `ERR denied` |
 | guest, desk | `ANSWER id` | Picks up, for at most 3 minutes |
 | guest, desk | `DECLINE id` | Stops the ringing, without telling the visitor |
-| guest, desk | `APPROVE id [step-free]` | Lets the visitor come to whoever approves, by the fewest doors, and ends the call. Replies `OK door …` |
+| guest, desk | `APPROVE id [step-free]` | Lets the visitor come to whoever approves, by the fewest doors, and ends the call. Replies `OK door …`. Once a guest has picked up, any handset of their stay may send it, whenever it signed in. Once a desk has, only that desk may |
 | guest, desk | `REVOKE id` | Cancels the unused passes from their own approval, or of one visit from their invitation. It gives no use back |
 | guest | `INVITE from until uses [step-free]` | Makes an invitation for 1 to 100 visits, from `from` until just before `until`, while the stay lasts. Replies `OK id code`, and never gives the code again. A stay may have 20 that aren't withdrawn, used up or over |
 | guest | `INVITES` | Lists those, oldest first, as `OK id=from,until,left[,step-free] …` |
@@ -130,7 +130,8 @@ approved or invited it. A rule that begins "No change to the store" also binds c
 
 **Passes**
 
-- A call can be approved only by whoever it's ringing, or by the device that answered.
+- A call can be approved only by whoever it's ringing, by any handset of the stay that picked it up,
+  or by the one desk that did. Their approval is accepted unless it gets `ERR no_route`.
 - An approval saves one newly drawn pass for each door of an open route from the calling panel to
   that host's own area, and no others. Those are the passes that are queued for that panel. The
   route has no steps if either end asked for that.

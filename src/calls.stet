@@ -94,14 +94,16 @@ pub fn Call.decline(edit self, at: Callee) {
 }
 
 // Ends the call with a yes. The host may ask for a step-free route on the visitor's behalf.
-pub fn Call.approve(edit self, session: SessionId, at: Callee, step_free: Bool) {
-  // Only a device that's ringing, or the one that answered, can approve.
-  claim succeeds == ((old @stage is :ringing and at == @callee) or old @stage == :talking(session))
+pub fn Call.approve(edit self, at: Callee, has_picked_up: Bool, step_free: Bool) {
+  // Only a host who is being rung, or the one who picked up, can approve.
+  claim succeeds
+    == ((old @stage is :ringing and at == @callee) or (old @stage is :talking(_) and has_picked_up))
   claim if succeeds {
     @stage is :over and @dial.step_free == (old @dial.step_free or step_free)
   }
 
-  if @ringing_at() != at and @stage != :talking(session) { fail Refusal.no_such_call }
+  is_theirs = if @stage is :talking(_) { has_picked_up } else { @ringing_at() == at }
+  if not is_theirs { fail Refusal.no_such_call }
   if step_free { @dial.step_free = true }
   @end()
 }

@@ -877,3 +877,15 @@ test "only the desk that picked a call up can approve it" {
     expect send("desk", "APPROVE {id}") == "OK gate entrance\nENDED {id}"
   })
 }
+
+test "when several of a guest's handsets approve at once, the visitor gets one set of passes" {
+  with_two_stays(tokens => {
+    id = picked_up_call()
+    for handset in ["b", "c"] { expect send(handset, "GUEST {tokens.of_101}") == "OK 101" }
+
+    heard = simulate(only: [], () => tasks.map(["a", "b", "c"], name => send(name, "APPROVE {id}")))
+    expect heard.count(text => text.lines().has("OK gate stairs")) == 1
+    expect heard.count(text => text.lines().has("ERR no_such_call")) == 2
+    expect receive("gate").count("PASSES") == 1
+  })
+}

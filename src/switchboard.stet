@@ -93,12 +93,18 @@ pub fn approve(
 
   id = approval.id
   var call = find_call(state, id)
-  call.approve(session, state.place_of(host), approval.step_free)
+  call.approve(state.place_of(host), has_picked_up(state, session, host, call), approval.step_free)
   passes =
     admission.admit(edit state, building, id, call.panel, host, call.dial.step_free, none, now)
   state.sessions.tell(call.visitor, :passes(id, passes))
   publish(edit state, id, call)
   passes.map(pass => pass.door)
+}
+
+// A stay's handsets are all one guest's, but each desk is somebody else.
+fn has_picked_up(state: State, session: SessionId, host: Host, call: Call) -> Bool {
+  :talking(answerer) = call.stage else return false
+  answerer == session or (host is :guest(_) and state.sessions.party_of(answerer) == host.party())
 }
 
 // A call is its guest's, whichever handset they use. One that a desk has picked up is that desk's.

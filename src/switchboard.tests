@@ -67,6 +67,21 @@ test "a ring that was queued before a checkout goes to the next guest, and not t
   expect bench.hears("cy") == "RING {id} gate 201"
 }
 
+test "once a stay is over, nobody can approve the call that its guest picked up" {
+  var bench = Bench()
+  token = bench.check_in("ann", "201", 1m)
+  id = bench.ask("gate", "CALL 201")
+  bench.ask("ann", "ANSWER {id}")
+  bench.sign_in("tablet", token)
+  if each(false, true) { bench.ask("desk", "CHECKOUT 201") } else { bench.wait(1m) }
+  bench.check_in("cy", "201")
+
+  // The call goes on until the connection that picked it up has closed.
+  expect bench.state.calls.has(id)
+  expect bench.send("tablet", "APPROVE {id}") == "BYE checked_out"
+  expect bench.send("cy", "APPROVE {id}") == "ERR no_such_call"
+}
+
 test "speech can't forge a line" {
   var (bench, id) = ringing_ann()
   bench.ask("ann", "ANSWER {id}")
