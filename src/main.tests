@@ -889,3 +889,65 @@ test "when several of a guest's handsets approve at once, the visitor gets one s
     expect receive("gate").count("PASSES") == 1
   })
 }
+
+// Signs a connection in, and returns which of the connected ones that replaces.
+fn sign_in_among(edit connected: List<Text>, name: Str, greeting: Str) -> List<Text> {
+  expect send(name, greeting).starts_with("OK ")
+  heard = tasks.map(connected, other => write_bytes(other, "", 10ms).bytes().utf8_lossy())
+  var replaced = List<Text>()
+  for at, other in connected {
+    expect heard[at] is "" | "BYE replaced\n"
+    if heard[at] != "" { replaced.push(other) }
+  }
+
+  connected.retain(other => not replaced.has(other))
+  connected.push(name)
+  replaced
+}
+
+// The store's time stands still until the clock has made up for a step back of under a minute.
+fn stop_clock() { move_clock(-55s) }
+
+test "handsets are replaced in the order that they signed in, even if the clock stands still" {
+  with_two_stays(tokens => {
+    if each(false, true) { stop_clock() }
+    var connected = List<Text>()
+    for n in 1..=16 {
+      replaced = sign_in_among(edit connected, "handset-{n}", "GUEST {tokens.of_203}")
+      expect replaced.join(" ") == if n > 8 { "handset-{n - 8}" } else { "" }
+    }
+
+    id = call("gate", "203")
+    for n in 9..=16 { expect receive("handset-{n}") == "RING {id} gate 203" }
+  })
+}
+
+test "a 33rd desk replaces the first, even if the clock stands still" {
+  with_server(() => {
+    var connected = List<Text>()
+    for n in 1..=33 {
+      if n == 2 { stop_clock() }
+      replaced = sign_in_among(edit connected, "desk-{n}", "DESK {token_of("desk")}")
+      expect replaced.join(" ") == if n == 33 { "desk-1" } else { "" }
+    }
+  })
+}
+
+test "handsets are replaced in the order that they signed in, even if the clock is set back" {
+  with_two_stays(tokens => {
+    var connected = List<Text>()
+    greeting = "GUEST {tokens.of_203}"
+    for n in 1..=8 {
+      expect sign_in_among(edit connected, "handset-{n}", greeting) == []
+    }
+
+    move_clock(-1h)
+    expect sign_in_among(edit connected, "handset-9", greeting) == ["handset-1"]
+    expect sign_in_among(edit connected, "handset-10", greeting) == ["handset-2"]
+
+    close("handset-5")
+    connected.retain(name => name != "handset-5")
+    expect sign_in_among(edit connected, "handset-11", greeting) == []
+    expect sign_in_among(edit connected, "handset-12", greeting) == ["handset-3"]
+  })
+}
