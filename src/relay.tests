@@ -645,3 +645,70 @@ test "stays, calls, invitations and visitors follow a guest through any moves" (
     }
   }
 }
+
+// ## Who is replaced, against a model written from the ticket
+
+table Owner | limit: Int {
+  ann       | 8
+  bo        | 8
+  desk      | 32
+  panel     | 1
+}
+
+type ClockStep = Int where -100 <= it <= 100
+
+type Traffic = connect(Owner) | disconnect(Owner, which: u8) | move_clock(ClockStep)
+
+// Each owner's connections are listed in the order that they signed in.
+data Roster { bench: Bench, connected: Map<Text, List<SessionId>> = Map() }
+
+fn Owner.party(self) -> Party {
+  match self {
+    :ann => :guest(Guest { first_apartment: "101", stay_number: 1 })
+    :bo => :guest(Guest { first_apartment: "203", stay_number: 1 })
+    :desk => :desk
+    :panel => :panel("gate")
+  }
+}
+
+fn Roster.connect(edit self, owner: Owner) {
+  @bench.connect(owner.name, owner.party())
+  edit sessions = @connected.get_or_insert(owner.name, [])
+  sessions.push(@bench.devices[owner.name])
+  if sessions.size > owner.limit {
+    oldest = sessions.remove(0)
+    expect @bench.state.identify(oldest, @bench.now) fails :replaced
+  }
+}
+
+test "only an owner's first connection is replaced, and only at their limit, whatever the clock says" (
+  steps: List<Traffic>,
+) {
+  set_time_limit(120s)
+  var roster = Roster { bench: Bench { building: helpers.example_building() } }
+  roster.connect(:desk)
+  for apartment in ["101", "203"] {
+    roster.bench.ask("desk", "CHECKIN {apartment} 2099-01-01T11:00:00Z")
+  }
+
+  // Everyone begins one short of their limit, or few runs would reach it.
+  for owner in Owner.all {
+    for _ in 1..owner.limit { roster.connect(owner) }
+  }
+
+  for step in steps {
+    match step {
+      :connect(owner) => roster.connect(owner)
+      :disconnect(owner, which) => {
+        edit sessions = roster.connected.get_or_insert(owner.name, [])
+        if sessions.is_empty() { continue }
+        leave(edit roster.bench.state, sessions.remove(Int(which) % sessions.size))
+      }
+      :move_clock(minutes) => roster.bench.wait(1m * minutes)
+    }
+
+    for _, sessions in roster.connected {
+      expect sessions.all(session => not is_over(roster.bench.state, session, roster.bench.now))
+    }
+  }
+}
