@@ -29,6 +29,7 @@
 12. I'm in exactly one apartment during my stay, and it has no other guest, even if two desks act at
     once or the relay crashes.
 13. Only my own handsets can approve a call that I've picked up, and only while my stay lasts.
+14. My newer connection is never replaced while an older one of mine stays.
 
 ## Other rules
 - An apartment has one stay at a time, which starts at check-in or is moved there. There are no
@@ -39,7 +40,8 @@
   come acts on that guest.
 - Up to 8 handsets share a stay's token, and up to 32 desks can be signed in. They ring together,
   the first to answer gets the call, and one that declines does so for all.
-- One more than that, or a second connection from a panel, replaces the oldest.
+- One more than that, or a second connection from a panel, replaces the oldest. That's the one that
+  signed in first, however quickly the others followed and whatever the clock said.
 - A handset that signs in while its apartment is being called starts to ring.
 - A call that has been picked up still has just two ends. The stay's other handsets can approve it,
   but can't speak on it or hang it up, and aren't told of it or of its end.

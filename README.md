@@ -193,6 +193,9 @@ approved or invited it. A rule that begins "No change to the store" also binds c
   it, and only its two ends can speak on it or hang it up. That nobody else's handset rings, or
   hears what's said, is only tested.
 - A connection never comes to speak for anyone but whoever signed in on it.
+- A sign-in goes to the back of its own stay's, panel's or the desks' line, and replaces no
+  connection but the one at the front. That the line keeps its order between sign-ins, and that one
+  is replaced just when the line is full, is only tested.
 
 **Whether an apartment is empty** ([src/privacy.stet](src/privacy.stet))
 

@@ -23,7 +23,7 @@ pub fn join(edit state: State, session: SessionId, party: Party, now: Moment) ->
   claim state.saves_same_as(old state)
   claim if party is not :panel(_) { is_hidden(old state, state) }
 
-  state.sessions.open(session, party, now)
+  state.sessions.open(session, party)
   match state.identify(session, now) {
     :panel(name) => "OK {name}"
     :guest(guest) => {

@@ -29,14 +29,17 @@ fn Party.key(self) -> (Text, Int) {
 proof fn keys_differ(a: Party, b: Party) { claim a == b or a.key() != b.key() }
 
 // A session with a `goodbye` is over, and is only waiting for its connection to close.
-data Session { party: Party, since: Moment, goodbye: Goodbye? = none }
+data Session {
+  party: Party,
+  position: Int,  // This orders a party's sessions, since times can tie or go back.
+  goodbye: Goodbye? = none,
+}
 
-data SessionIndexes { party: store.Index<(Text, Int, Moment)> }
+data SessionIndexes { party: store.Index<(Text, Int)> }
 
 SessionIndexes is store.Indexes<SessionId, Session> {
   fn add_keys(edit self, _id: SessionId, session: Session) {
-    (name, number) = session.party.key()
-    if session.goodbye is none { @party.add((name, number, session.since)) }
+    if session.goodbye is none { @party.add(session.party.key()) }
   }
 }
 
@@ -49,23 +52,53 @@ pub Sessions is store.Tables
 
 pub fn Sessions.new() -> Sessions { Sessions {} }
 
-// The oldest comes first.
 fn Sessions.held_by(self, party: Party) -> List<SessionId> {
-  claim every id in result { @party_of(id) == party }
+  claim every id: SessionId { result.has(id) == (@position_among(party, id) is not none) }
 
   prove every other: Party { other == party or other.key() != party.key() } by {
     keys_differ(other, party)
   }
 
-  @by_id.all_by(it => it.party).under(party.key()).keys()
+  @by_id.all_with_key(it => it.party, party.key()).keys()
 }
 
 // A party at its limit loses its oldest session, so a device that reconnects isn't kept out by its
 // own dead connection.
-pub fn Sessions.open(edit self, id: SessionId, party: Party, now: Moment) {
-  others = @held_by(party)
+pub fn Sessions.open(edit self, id: SessionId, party: Party) {
+  // The new session comes after all that its party has.
+  claim every other: SessionId {
+    if (old self).position_among(party, other) is some(earlier) {
+      @position_among(party, id) is some(position) and earlier < position
+    }
+  }
+
+  // No session is replaced but this party's first.
+  claim every other: SessionId {
+    other == id
+      or @by_id.row(other) == (old self).by_id.row(other)
+      or (old self).is_first(party, other)
+  }
+
+  others = @held_by(party).sorted_by(other => @position_of(other))
+  position = if others.last() is some(newest) { @position_of(newest) + 1 } else { 0 }
   if others.size >= max_sessions(party) { @dismiss(others[0], :replaced) }
-  @by_id.insert(id, Session { party, since: now })
+  @by_id.insert(id, Session { party, position })
+}
+
+fn Sessions.position_of(self, id: SessionId) -> Int {
+  @by_id.get(id)?.position else panic("it has just been looked up")
+}
+
+// This is none for somebody else's session, or one that's over.
+spec fn Sessions.position_among(self, party: Party, id: SessionId) -> Int? {
+  session = try @by_id.row(id)
+  if session.party == party and session.goodbye is none { session.position } else { none }
+}
+
+spec fn Sessions.is_first(self, party: Party, id: SessionId) -> Bool {
+  @position_among(party, id) is some(first) and every other: SessionId {
+    if @position_among(party, other) is some(position) { first <= position }
+  }
 }
 
 fn Sessions.dismiss(edit self, id: SessionId, goodbye: Goodbye) {

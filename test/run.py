@@ -181,6 +181,15 @@ def check_moves(greetings, restart):
         assert handset.welcome == [to] and handset.ask("INVITES") == listed[to]
 
 
+def check_replacements(greeting, limit):
+    """Devices sign in as fast as they can, and each one past the limit replaces the oldest."""
+    devices = [Device(greeting) for _ in range(10 * limit)]
+    for device in devices[:-limit]:
+        assert device.wait_for("BYE") == ["replaced"]
+    for device in devices[-limit:]:
+        assert device.ask("PING") == []
+
+
 def main():
     _, most_files = resource.getrlimit(resource.RLIMIT_NOFILE)
     resource.setrlimit(resource.RLIMIT_NOFILE, (most_files, most_files))
@@ -204,6 +213,8 @@ def main():
         panels, guests = check_busy_tower()
         check_invitations(panels, guests, restart)
         check_moves({name: guest.greeting for name, guest in guests.items()}, restart)
+        check_replacements(guests["floor-49-w-9"].greeting, 8)
+        check_replacements(f"DESK {token('desk')}", 32)
         server.terminate()
         assert server.wait(30) == 0
     finally:
