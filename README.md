@@ -52,6 +52,31 @@ An invitation lets someone in with no call.
     gate   < OK <visit> gate=<first> stairs=<second>
     guest  < ARRIVED <invitation> <visit> gate
 
+### Keep the clock right
+
+Every time limit goes by the machine's clock, and the relay can't tell when that's wrong. So keep it
+synchronized, as with NTP, and see that it's right before the relay starts. A jump takes effect
+within a second, the desk isn't told, and **putting the clock right doesn't bring back what it
+ended.**
+
+- **A jump forward ends for good every stay and invitation whose end it passes.** Those guests get
+  `BYE checked_out`, and their tokens, invitations and visitors' passes stop working. Other passes
+  and calls run out early, and an invitation can admit people before its window.
+- **A jump back cancels passes for good,** if it goes back to before they were issued or their last
+  door was opened. An invitation's use that was spent on them isn't given back. A call that's
+  ringing a guest can go to the desk early, and any other can end. Whatever isn't canceled lasts
+  longer, so a guest can still open doors after their stay should have ended. An invitation is
+  denied while the clock is before its window. While the relay runs, a step back of up to a minute
+  cancels nothing, and its time just stands still until the clock has caught up.
+
+To recover:
+
+1. Put the clock right. That's a jump too, so do it first.
+2. Have the desk compare `STAYS` with its bookings, `CHECKIN` each guest who is missing, and give
+   them their new token.
+3. Have guests look at `INVITES`, make again any that they still need, and send out the new codes.
+4. A visitor whose pass is denied calls again, or shows an invitation that has a use left.
+
 ## The building
 
 [example/building.json](example/building.json) shows a plan. An *area* is as far as someone can walk
@@ -113,8 +138,8 @@ The proofs are about the functions that carry out requests and act on time limit
 don't panic. They rely on the store's own guarantees. They stop short of the connection: that a line
 is parsed correctly, run for the right device at the right time, and answered with just what those
 functions return, is only tested. So is how passes and notices are written out. Any request can also
-get `ERR unavailable`, if the disk is full or failing. Times go by the machine's clock, so setting
-it back can make a stay, an invitation or a pass last longer.
+get `ERR unavailable`, if the disk is full or failing. Times go by the machine's clock,
+[even when it's wrong](#keep-the-clock-right).
 
 A *visit* is the passes from one approval or one `ENTER`. Its *host* is the guest or desk that
 approved or invited it. A rule that begins "No change to the store" also binds code written later.
@@ -244,6 +269,7 @@ Each of those is about one step. Whole runs, with the desk answering and approvi
 - That a moved guest's handsets stay signed in, get `MOVED`, and ring for the new apartment's calls
   and not the old one's, and that a later one gets `OK to`. That moves outlast crashes and power
   failures, and desks that race. A model of moves is compared with the relay over whole runs.
+- That a jump of the clock ends stays, passes and calls for good, and a small step back doesn't.
 - A tower of 2,000 handsets, 202 panels and 40,000 invitations, in which every guest but one is
   moved, on the built program (test/run.py).
 
