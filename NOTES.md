@@ -9,6 +9,9 @@
   that was dialed, so the guest who was moved misses it, and the desk gets it as usual.
 
 ## Rules that must always hold
+These go by the machine's clock and the saved data. README.md says what a wrong clock, or older or
+damaged data, does to them.
+
 1. Once I've checked out, or my stay has run out, I never get a call.
 2. Once a guest has checked out, they open no door, not even by a pass that they approved earlier.
 3. A pass opens only the next door on its route, only once, and only for a short time.

@@ -77,6 +77,34 @@ To recover:
 3. Have guests look at `INVITES`, make again any that they still need, and send out the new codes.
 4. A visitor whose pass is denied calls again, or shows an invitation that has a use left.
 
+### Restoring a backup
+
+**Stop the relay before you restore a backup,** or replace anything in the data folder. If the
+folder is swapped while it runs, a change can get `OK` and still be lost, even a `CHECKOUT`.
+
+The relay believes the data that it starts on, so older data undoes all that was done since. So does
+damaged data: if its end was cut off after a crash, the relay starts without the last changes, and
+at most logs that it dropped some bytes. Nothing tells the desk.
+
+- **A guest who has since checked out is back,** until that stay's saved end. Their token signs in,
+  they get the apartment's calls, and their approvals and invitations open doors.
+- Invitations that were withdrawn, and uses that were spent, are back. So are passes that were used,
+  replaced or revoked, if their three minutes aren't up.
+- Moves, changes of dates, closures and reopenings are undone. Stays, tokens and invitations that
+  were made since are gone.
+
+Leave the relay stopped for three minutes, so that every saved pass has run out. As soon as it has
+started on older data, or on data that may be damaged, have the desk:
+
+1. Compare `STAYS` with its bookings, and `CHECKOUT` everyone who has left. The list doesn't name
+   guests, so if it's in doubt whose a stay is, check it out. That cancels its token and its
+   invitations.
+2. Repeat each lost `MOVE` and `UNTIL`. Then `CHECKIN` each guest who is missing, and give them
+   their new token.
+3. Compare `CLOSURES` with the building, and `CLOSE` or `REOPEN` what differs.
+4. Ask guests to look at `INVITES`, which the desk can't see. They should `UNINVITE` any that they
+   had withdrawn or that has regained uses, and make again any that they still need.
+
 ## The building
 
 [example/building.json](example/building.json) shows a plan. An *area* is as far as someone can walk
@@ -150,8 +178,9 @@ approved or invited it. A rule that begins "No change to the store" also binds c
   is handed no notice. Their invitations and their visitors' passes are denied. A line that was
   already on its way to a device isn't called back.
 - No change to the store brings back a guest who has checked out, or extends a stay that has run
-  out. That assumes that the relay made the saved data. Once the timer has removed a stay that has
-  run out, setting the clock back doesn't revive it.
+  out. That assumes that the saved data is as the relay last left it, and not
+  [older or damaged](#restoring-a-backup). Once the timer has removed a stay that has run out,
+  setting the clock back doesn't revive it.
 
 **Passes**
 
@@ -270,6 +299,7 @@ Each of those is about one step. Whole runs, with the desk answering and approvi
   and not the old one's, and that a later one gets `OK to`. That moves outlast crashes and power
   failures, and desks that race. A model of moves is compared with the relay over whole runs.
 - That a jump of the clock ends stays, passes and calls for good, and a small step back doesn't.
+- That a restored backup brings back a former guest, until the desk checks them out again.
 - A tower of 2,000 handsets, 202 panels and 40,000 invitations, in which every guest but one is
   moved, on the built program (test/run.py).
 

@@ -3,6 +3,7 @@
 import json
 import os
 import resource
+import shutil
 import socket
 import subprocess
 import time
@@ -190,6 +191,23 @@ def check_replacements(greeting, limit):
         assert device.ask("PING") == []
 
 
+def check_restored_backup(greeting, apartment, restart):
+    """As README.md warns, older data brings a former guest back until they're checked out again."""
+
+    def restore():
+        shutil.rmtree("data")
+        os.rename("backup", "data")
+
+    restart(while_stopped=lambda: shutil.copytree("data", "backup"))
+    Device(f"DESK {token('desk')}").ask(f"CHECKOUT {apartment}")
+    restart(while_stopped=restore)
+
+    former_guest = Device(greeting)
+    assert former_guest.welcome == [apartment]
+    Device(f"DESK {token('desk')}").ask(f"CHECKOUT {apartment}")
+    assert former_guest.wait_for("BYE") == ["checked_out"]
+
+
 def main():
     _, most_files = resource.getrlimit(resource.RLIMIT_NOFILE)
     resource.setrlimit(resource.RLIMIT_NOFILE, (most_files, most_files))
@@ -201,10 +219,11 @@ def main():
 
     server = start(tower())
 
-    def restart():
+    def restart(while_stopped=lambda: None):
         nonlocal server
         server.kill()
         server.wait(30)
+        while_stopped()
         server = start(tower())
         assert server.stdout.readline().startswith(b"listening")
 
@@ -215,6 +234,7 @@ def main():
         check_moves({name: guest.greeting for name, guest in guests.items()}, restart)
         check_replacements(guests["floor-49-w-9"].greeting, 8)
         check_replacements(f"DESK {token('desk')}", 32)
+        check_restored_backup(guests["floor-49-w-9"].greeting, "floor-49-w-8", restart)
         server.terminate()
         assert server.wait(30) == 0
     finally:
