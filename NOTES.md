@@ -1,13 +1,5 @@
 # Notes
 
-## Open questions
-- **What becomes of a visitor who is on their way when their host is moved?** The ticket doesn't
-  say. Their passes lead to an apartment that may be somebody else's by then, which rules 5 and 8
-  forbid, and canceling them would waste an invitation's use. So they get a detour to the new
-  apartment. Its doors show them that their host has moved, as those of an `ENTER` do.
-- **And of a call that's ringing?** The ticket only names new calls. It stays with the apartment
-  that was dialed, so the guest who was moved misses it, and the desk gets it as usual.
-
 ## Rules that must always hold
 These go by the machine's clock and the saved data. README.md says what a wrong clock, or older or
 damaged data, does to them.
@@ -91,6 +83,7 @@ damaged data, does to them.
 - `MOVE` is refused with the first of these that applies: `bad_arguments`, `not_allowed`,
   `no_such_apartment` (for `to` alone), `vacant`, `occupied`. Closures don't stop it.
 - `MOVED` goes to that stay's connected handsets alone, and isn't kept for one that connects later.
+- A ringing call stays with the apartment that was dialed, even if it has a new guest.
 - After `MOVED`, the handsets get `QUIET` for each call that's ringing the old apartment, and `RING`
   for each that's ringing the new one. The visitors notice nothing.
 - A call that the guest has picked up goes on, and their approval leads to the new apartment.
@@ -98,5 +91,7 @@ damaged data, does to them.
   where they are, by the plan of that moment. Unless its passes end there anyway, the next one
   that's shown gets a detour, or `ERR no_route`. That spends no use, and the guest can still revoke
   the visit.
+- The visitor may learn of the move from that detour. If there's no route, nobody else is told, and
+  no use comes back.
 - A visitor who is already outside the new apartment gets a `DETOUR` with no passes, and their visit
   is over.
