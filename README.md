@@ -185,7 +185,8 @@ approved or invited it. A rule that begins "No change to the store" also binds c
 **Passes**
 
 - A call can be approved only by whoever it's ringing, by any handset of the stay that picked it up,
-  or by the one desk that did. Their approval is accepted unless it gets `ERR no_route`.
+  or by the one desk that did. Their approval is refused only with `ERR no_route`, so long as
+  they're still signed in and staying.
 - An approval saves one newly drawn pass for each door of an open route from the calling panel to
   that host's own area, and no others. Those are the passes that are queued for that panel. The
   route has no steps if either end asked for that.
@@ -247,9 +248,9 @@ approved or invited it. A rule that begins "No change to the store" also binds c
   it, and only its two ends can speak on it or hang it up. That nobody else's handset rings, or
   hears what's said, is only tested.
 - A connection never comes to speak for anyone but whoever signed in on it.
-- A sign-in goes to the back of its own stay's, panel's or the desks' line, and replaces no
-  connection but the one at the front. That the line keeps its order between sign-ins, and that one
-  is replaced just when the line is full, is only tested.
+- A sign-in counts as newer than every other connection of the same stay, the same panel or the
+  desks, and replaces none but the oldest of those. That they keep that order between sign-ins, and
+  that one is replaced just when there are too many, is only tested.
 
 **Whether an apartment is empty** ([src/privacy.stet](src/privacy.stet))
 
@@ -281,8 +282,8 @@ Each of those is about one step. Whole runs, with the desk answering and approvi
 - That the panels are sent the same lines for an empty apartment as for one where nobody picks up,
   over whole runs with passes, closures and step-free calls. They aren't sent at quite the same
   speed. Someone with a panel's token can tell that handsets are ringing, by timing many calls.
-- That a rightful sign-in, check-in, approval or invitation is accepted, and that a route with the
-  fewest doors is found if any is.
+- That a rightful sign-in, check-in or invitation is accepted, and that a route with the fewest
+  doors is found if any is.
 - The limit of 20 invitations, what `INVITES` replies, that the guest's handsets get `ARRIVED`, and
   that a good invitation's reply doesn't show whether they're connected. A model of invitations is
   compared with the relay over whole runs.
