@@ -2,7 +2,7 @@
 import tasks
 import server/scenarios {
   checkpoint, close, count_writes_containing, kill, move_clock, power_loss, send_sigterm,
-  set_disk_fault, start, wait, write_bytes,
+  set_disk_fault, start, wait, write_bytes, write_file,
 }
 
 import ./helpers { wide }
@@ -949,6 +949,117 @@ test "handsets are replaced in the order that they signed in, even if the clock 
     connected.retain(name => name != "handset-5")
     expect sign_in_among(edit connected, "handset-11", greeting) == []
     expect sign_in_among(edit connected, "handset-12", greeting) == ["handset-3"]
+  })
+}
+
+test "a desk that signs in starts to ring, unless another has declined for them all" {
+  with_two_stays(_ => {
+    dialed_at = checkpoint().at
+    id = call("gate", "desk step-free")
+    ring = "RING {id} gate desk step-free"
+    expect send("second-desk", "DESK {token_of("desk")}") == "OK desk\n{ring}"
+    expect send("second-desk", "DECLINE {id}") == "OK\nQUIET {id}"
+    expect receive("desk") == "{ring}\nQUIET {id}"
+
+    connect_desk("third-desk")
+    expect receive("third-desk") == ""
+    expect send("desk", "APPROVE {id}") == "ERR no_such_call"
+    expect write_bytes("gate", "", 40s).bytes() == "ENDED {id}\n"
+    expect is_seconds_after(30, dialed_at)
+  })
+}
+
+// Whether it's this long after a checkpoint's time. The timer ticks once a second, and a read
+// returns 100 ms after its reply.
+fn is_seconds_after(seconds: Int, at: Int) -> Bool {
+  0 <= checkpoint().at - at - seconds * 1_000 < 1_200
+}
+
+test "any desk can revoke what one desk approved, and a guest can't" {
+  with_two_stays(_ => {
+    connect_desk("second-desk")
+    id = call("gate", "desk")
+    expect send("desk", "ANSWER {id}") == "RING {id} gate desk\nOK\nQUIET {id}"
+    expect send("desk", "APPROVE {id}") == "OK gate entrance\nENDED {id}"
+    codes = helpers.codes_in(receive("gate"))
+    expect send("gate", "PASS {codes["gate"]}") == "OPEN gate"
+
+    expect send("a", "REVOKE {id}") == "ERR no_such_visit"
+    expect send("second-desk", "REVOKE {id}") == "RING {id} gate desk\nQUIET {id}\nOK"
+    connect_panel("entrance")
+    expect send("entrance", "PASS {codes["entrance"]}") == "ERR denied"
+  })
+}
+
+test "a call ends when the handset that picked it up is replaced, and the newest can't approve it" {
+  with_two_stays(tokens => {
+    id = picked_up_call()
+    for n in 1..=8 {
+      expect send("handset-{n}", "GUEST {tokens.of_101}") == "OK 101"
+    }
+
+    expect receive("a") == "BYE replaced" and receive("gate") == "ENDED {id}"
+    expect send("handset-8", "APPROVE {id}") == "ERR no_such_call"
+  })
+}
+
+test "a closure keeps its old name after a door is renamed, and can still be lifted" {
+  with_two_stays(tokens => {
+    expect send("desk", "CLOSE stairs") == "OK"
+    send_sigterm()
+    renamed = helpers.example_json.replace(`"name": "stairs"`, `"name": "steps", "panel": "stairs"`)
+    write_file("building.json", renamed)
+    start([])
+    connect_desk("new-desk")
+    reconnect_panel("gate")
+    expect send("b", "GUEST {tokens.of_101}") == "OK 101"
+
+    expect helpers.codes_in(send("new-desk", "CLOSURES")).keys() == ["stairs"]
+    expect send("b", "APPROVE {call("gate", "101")}").lines().has("OK gate steps")
+    expect send("new-desk", "CLOSE stairs") == "ERR no_such_place"
+    expect send("new-desk", "REOPEN stairs") == "OK"
+    expect send("new-desk", "REOPEN stairs") == "ERR no_such_place"
+    expect send("new-desk", "CLOSURES") == "OK"
+  })
+}
+
+test "speech may be in a script that runs from right to left, but can't change the direction" {
+  with_two_stays(_ => {
+    id = picked_up_call()
+    expect send("gate", "SAY {id} a\u{202e}b") == "ERR bad_arguments"
+    expect send("gate", "SAY {id} שלום") == "OK" and receive("a") == "HEAR {id} שלום"
+  })
+}
+
+test "a new connection is closed after 10 s of silence, or 30 s with part of a line" {
+  with_two_stays(_ => {
+    began_at = checkpoint().at
+    _ = tasks.map([("", 10), ("GUE", 30)], ((sent, seconds)) => {
+      reply = write_bytes("stranger-{seconds}", sent, 40s)
+      expect reply.bytes().is_empty() and reply.is_closed() and is_seconds_after(seconds, began_at)
+    })
+
+    expect send("a", "PING") == "OK"
+  })
+}
+
+test "after a move there and back and a crash, each visit's passes lead to where its host is" {
+  with_two_stays(tokens => {
+    expect send("a", "APPROVE {call("gate", "101")}").lines().has("OK gate stairs")
+    to_101 = helpers.codes_in(receive("gate"))
+    expect send("desk", "MOVE 101 202") == "OK"
+    expect send("a", "APPROVE {call("gate", "202")}").contains("west-door")
+    to_202 = helpers.codes_in(receive("gate"))
+    expect send("desk", "MOVE 202 101") == "OK"
+
+    kill()
+    start([])
+    reconnect_panel("gate")
+    expect send("b", "GUEST {tokens.of_101}") == "OK 101"
+    expect send("gate", "PASS {to_101["gate"]}") == "OPEN gate"
+    reply = send("gate", "PASS {to_202["gate"]}")
+    detour = helpers.codes_in(reply)
+    expect reply == "DETOUR gate={detour["gate"]} stairs={detour["stairs"]}"
   })
 }
 
