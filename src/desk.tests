@@ -1,4 +1,4 @@
-import ./bench { Bench }
+import ./bench { Bench, far_end, two_guests }
 import ./helpers { codes_in, wide }
 
 test "the desk closes and reopens doors and areas" {
@@ -16,18 +16,6 @@ test "the desk closes and reopens doors and areas" {
 
 // ## Moves
 
-const end = "2099-01-01T11:00:00.000Z"
-
-// Ann is staying in 101, with a phone and a tablet, and Bo in 203. This returns Ann's token too.
-fn two_guests() -> (Bench, Text) {
-  var bench = Bench()
-  bench.now = Moment.from_seconds(1_800_000_000)
-  token = bench.ask("desk", "CHECKIN 101 {end}")
-  for handset in ["ann", "tablet"] { bench.sign_in(handset, token) }
-  bench.sign_in("bo", bench.ask("desk", "CHECKIN 203 {end}"))
-  (bench, token)
-}
-
 // Expects these devices to be sent these lines, and every other device nothing.
 fn Bench.expect_only(edit self, hearers: [Str], lines: Str) {
   for device in @devices.keys() {
@@ -36,11 +24,11 @@ fn Bench.expect_only(edit self, hearers: [Str], lines: Str) {
 }
 
 test "a moved guest's handsets are told, stay signed in, and take the new apartment's calls" {
-  var (bench, token) = two_guests()
+  var bench = two_guests()
   expect bench.send("desk", "MOVE 101 201") == "OK"
   bench.expect_only(["ann", "tablet"], "MOVED 201")
-  expect bench.send("desk", "STAYS") == "OK 201={end} 203={end}"
-  expect bench.sign_in("watch", token) == "OK 201"
+  expect bench.send("desk", "STAYS") == "OK 201={far_end} 203={far_end}"
+  expect bench.sign_in("watch", bench.tokens["ann"]) == "OK 201"
 
   id = bench.ask("gate", "CALL 201")
   bench.expect_only(["ann", "tablet", "watch"], "RING {id} gate 201")
@@ -48,23 +36,23 @@ test "a moved guest's handsets are told, stay signed in, and take the new apartm
 }
 
 test "the apartment that a guest was moved from is vacant, and can be let at once" {
-  var (bench, token) = two_guests()
+  var bench = two_guests()
   bench.ask("desk", "MOVE 101 201")
   bench.expect_only(["ann", "tablet"], "MOVED 201")
   expect bench.send("desk", "UNTIL 101 2099-02-01T11:00:00Z") == "ERR vacant"
   expect bench.send("desk", "CHECKOUT 101") == "ERR vacant"
-  expect bench.check_in("cy", "101") != token
+  expect bench.check_in("cy", "101") != bench.tokens["ann"]
 
   id = bench.ask("gate", "CALL 101")
   bench.expect_only(["cy"], "RING {id} gate 101")
   bench.ask("desk", "CHECKOUT 101")
   bench.ask("desk", "UNTIL 201 2099-02-01T11:00:00Z")
-  expect bench.send("desk", "STAYS") == "OK 201=2099-02-01T11:00:00.000Z 203={end}"
+  expect bench.send("desk", "STAYS") == "OK 201=2099-02-01T11:00:00.000Z 203={far_end}"
   expect bench.send("ann", "PING") == "OK"
 }
 
 test "an invitation follows its guest, with the uses that it has left" {
-  var (bench, _) = two_guests()
+  var bench = two_guests()
   invited = bench.invite("ann", "{wide} 2")
   bench.ask("desk", "MOVE 101 202")
   bench.expect_only(["ann", "tablet"], "MOVED 202")
@@ -83,7 +71,7 @@ test "an invitation follows its guest, with the uses that it has left" {
 }
 
 test "a move's refusals come in order, and change nothing" {
-  var (bench, _) = two_guests()
+  var bench = two_guests()
   (sender, apartments, reason) = each(
     ("desk", "101", "bad_arguments"),
     ("ann", "101", "bad_arguments"),
@@ -101,11 +89,11 @@ test "a move's refusals come in order, and change nothing" {
   )
   expect bench.send(sender, "MOVE {apartments}") == "ERR {reason}"
   bench.expect_only([], "")
-  expect bench.send("desk", "STAYS") == "OK 101={end} 203={end}"
+  expect bench.send("desk", "STAYS") == "OK 101={far_end} 203={far_end}"
 }
 
 test "a move tells nobody who stayed in either apartment before, and lets none of them back" {
-  var (bench, _) = two_guests()
+  var bench = two_guests()
   bench.check_in("cy", "201", 1s)
   invited = bench.invite("cy", "{wide} 1")
   if each(false, true) { bench.ask("desk", "CHECKOUT 201") } else { bench.wait(1s) }
@@ -117,23 +105,23 @@ test "a move tells nobody who stayed in either apartment before, and lets none o
 }
 
 test "a move makes no room for more handsets or invitations" {
-  var (bench, token) = two_guests()
+  var bench = two_guests()
   for _ in 0..20 { bench.invite("ann", "{wide} 1") }
   bench.wait(1s)
-  for n in 0..6 { bench.sign_in("handset-{n}", token) }
+  for n in 0..6 { bench.sign_in("handset-{n}", bench.tokens["ann"]) }
   bench.ask("desk", "MOVE 101 201")
   expect bench.send("ann", "INVITE {wide} 1") == "ERR too_many"
 
-  for n in 6..8 { bench.sign_in("handset-{n}", token) }
+  for n in 6..8 { bench.sign_in("handset-{n}", bench.tokens["ann"]) }
   expect bench.hears("ann") == "BYE replaced" and bench.hears("tablet") == "BYE replaced"
   expect bench.hears("handset-0") == "MOVED 201"
 }
 
 test "a guest can be moved out of an apartment that the plan no longer has, but not back" {
-  var (bench, token) = two_guests(), plan = helpers.example_plan()
+  var bench = two_guests(), plan = helpers.example_plan()
   _ = plan.apartments.swap_remove("101")
   bench.building = Building(plan)
   expect bench.send("desk", "MOVE 101 202") == "OK"
-  expect bench.sign_in("watch", token) == "OK 202"
+  expect bench.sign_in("watch", bench.tokens["ann"]) == "OK 202"
   expect bench.send("desk", "MOVE 202 101") == "ERR no_such_apartment"
 }

@@ -1,18 +1,8 @@
-import ./bench { Bench }
+import ./bench { two_guests }
 import ./building { Building }
 import ./helpers { codes_in, wide }
 
 const wide_as_listed = "2020-01-01T00:00:00.000Z,2098-01-01T00:00:00.000Z"
-
-// Ann is staying in 101, with a phone and a tablet, and Bo in 203.
-fn two_guests() -> Bench {
-  var bench = Bench()
-  bench.now = Moment.from_seconds(1_800_000_000)
-  bench.check_in("ann", "101")
-  bench.check_in("bo", "203")
-  bench.connect("tablet", bench.state.identify(bench.devices["ann"], bench.now))
-  bench
-}
 
 // ## Inviting and looking
 
@@ -74,19 +64,6 @@ test "only guests make, list and withdraw invitations" {
 }
 
 // ## Arriving
-
-data Visitor { id: Text, codes: Map<Text, Text> }
-
-// Shows an invitation that has to be good.
-fn Bench.enter(edit self, code: Str, at: Str = "gate") -> ignorable Visitor {
-  reply = @ask(at, "ENTER {code}")
-  Visitor { id: reply.cut(' ').0, codes: codes_in(reply) }
-}
-
-// Shows the pass for a door, at that door's own panel.
-fn Bench.show(edit self, visitor: Visitor, door: Str) -> Text {
-  @send(@building.doors[door].panel_name(), "PASS {visitor.codes[door]}")
-}
 
 test "each use of an invitation begins a visit, and only its own handsets are told" {
   var bench = two_guests()
@@ -210,12 +187,10 @@ test "a withdrawal cancels the code and its visits, and no other visit" {
   invited = bench.invite("ann", "{wide} 3")
   visitors = [bench.enter(invited.code), bench.enter(invited.code)]
   other = bench.enter(bench.invite("ann", "{wide} 1").code)
-  call = bench.ask("gate", "CALL 101")
-  bench.ask("ann", "APPROVE {call}")
-  approved = Visitor { id: call, codes: codes_in(bench.hears("gate")) }
+  approved = bench.let_in("ann", "101")
 
   expect bench.send("bo", "UNINVITE {invited.id}") == "ERR no_such_invitation"
-  expect bench.send("ann", "UNINVITE {each(call, other.id)}") == "ERR no_such_invitation"
+  expect bench.send("ann", "UNINVITE {each(approved.id, other.id)}") == "ERR no_such_invitation"
   expect bench.send(each("ann", "tablet"), "UNINVITE {invited.id}") == "OK"
   expect bench.send("gate", "ENTER {invited.code}") == "ERR denied"
   for door in ["gate", "stairs"] {
@@ -337,23 +312,18 @@ test "the store lets an invitation be made only during its stay, and then only l
   id = bench.invite("ann", "{wide} 5").id
   was = bench.state.invitations.get(id) else panic("it was just made")
   used = was.after_use() else panic("it has uses left")
-  expect bench.may_save(id, used)
-  expect not bench.may_save(
-    id,
-    each(
-      Invitation { ..was, terms: Terms { ..was.terms, uses: 6 } },
-      Invitation { ..used, terms: Terms { ..used.terms, until: used.terms.until + 1s } },
-      Invitation { ..used, guest: Guest { first_apartment: "203", stay_number: 1 } },
-      Invitation { ..used, code_hash: secrets.hash("another") },
-    ),
+  expect bench.may_save(state => state.invitations.by_id.put(id, used))
+
+  edited = each(
+    Invitation { ..was, terms: Terms { ..was.terms, uses: 6 } },
+    Invitation { ..used, terms: Terms { ..used.terms, until: used.terms.until + 1s } },
+    Invitation { ..used, guest: Guest { first_apartment: "203", stay_number: 1 } },
+    Invitation { ..used, code_hash: secrets.hash("another") },
   )
+  expect not bench.may_save(state => state.invitations.by_id.put(id, edited))
 
   another = Invitation { ..was, code_hash: secrets.hash("another") }
-  expect bench.may_save("another", another)
+  expect bench.may_save(state => state.invitations.by_id.put("another", another))
   bench.ask("desk", "CHECKOUT 101")
-  expect not bench.may_save("another", another)
-}
-
-fn Bench.may_save(self, id: InvitationId, invitation: Invitation) -> Bool {
-  helpers.rule_broken_by(@state, @now, state => state.invitations.by_id.put(id, invitation)) is none
+  expect not bench.may_save(state => state.invitations.by_id.put("another", another))
 }

@@ -1,20 +1,11 @@
 // These tests break the rules about visits on purpose. No real change does, so nothing else would
 // notice if a rule were weakened. stays.tests and invitations.tests do the same for theirs.
-import ./bench { Bench }
-import ./helpers
+import ./bench { Bench, ringing_ann }
 import ./routes { Goal }
 import ./stays { Guest }
 import ./visits { Pass }
 
 const ann = Host.guest(Guest { first_apartment: "201", stay_number: 1 })
-
-// Ann is staying in 201, and the gate is ringing her.
-fn ringing_ann() -> (Bench, CallId) {
-  var bench = Bench()
-  bench.check_in("ann", "201")
-  id = bench.ask("gate", "CALL 201")
-  (bench, id)
-}
 
 // Returns a visit that begins now, with a pass for each word of `codes`.
 fn Bench.visit(
@@ -31,23 +22,20 @@ fn Bench.visit(
 }
 
 // Whether the store would let a change end the call and save this visit.
-fn Bench.may_save(self, id: CallId, visit: Visit) -> Bool {
-  broken = helpers.rule_broken_by(@state, @now, state => {
+fn Bench.may_put(self, id: CallId, visit: Visit) -> Bool {
+  @may_save(state => {
     state.calls.remove(id)
     state.visits.put(id, visit)
   })
-
-  broken is none
 }
 
 test "the store lets a visit begin only for whoever has the call, and only as it ends" {
   var (bench, id) = ringing_ann()
   if each(false, true) { bench.ask("ann", "ANSWER {id}") }
   visit = bench.visit("a")
-  expect bench.may_save(id, visit)
-  expect not bench.may_save(id, bench.visit("a", host: :desk))
-  expect helpers.rule_broken_by(bench.state, bench.now, state => state.visits.put(id, visit))
-    is not none
+  expect bench.may_put(id, visit)
+  expect not bench.may_put(id, bench.visit("a", host: :desk))
+  expect not bench.may_save(state => state.visits.put(id, visit))
 }
 
 test "the store lets no visit begin after a refusal, a revocation or a checkout" {
@@ -58,7 +46,7 @@ test "the store lets no visit begin after a refusal, a revocation or a checkout"
     else => bench.ask("desk", "CHECKOUT 201")
   }
 
-  expect not bench.may_save(id, bench.visit("a"))
+  expect not bench.may_put(id, bench.visit("a"))
 }
 
 // A visitor to Ann has used the pass "a", and has three left.
@@ -72,46 +60,44 @@ fn visiting_ann() -> (Bench, CallId) {
 
 test "the store lets a visit's passes only be used in order, or all replaced" {
   (bench, id) = visiting_ann()
-  for codes in ["c d", "x y"] { expect bench.may_save(id, bench.visit(codes)) }
+  for codes in ["c d", "x y"] { expect bench.may_put(id, bench.visit(codes)) }
   for codes in ["a b c d", "b c d", "b d", "d c", "d", "b x y"] {
-    expect not bench.may_save(id, bench.visit(codes))
+    expect not bench.may_put(id, bench.visit(codes))
   }
 }
 
 test "the store lets no visit change its host, goal or invitation, or go on once it's over" {
   var (bench, id) = visiting_ann()
-  expect not bench.may_save(id, bench.visit("c d", host: :desk))
-  expect not bench.may_save(id, bench.visit("c d", area: "west-2"))
-  expect not bench.may_save(id, bench.visit("c d", invitation: "another"))
+  expect not bench.may_put(id, bench.visit("c d", host: :desk))
+  expect not bench.may_put(id, bench.visit("c d", area: "west-2"))
+  expect not bench.may_put(id, bench.visit("c d", invitation: "another"))
 
   if each(false, true) { bench.ask("desk", "CHECKOUT 201") } else { bench.wait(2m) }
-  expect not bench.may_save(id, bench.visit("c d"))
+  expect not bench.may_put(id, bench.visit("c d"))
 }
 
 test "the store lets a visit's goal change only to follow its host" {
   var (bench, id) = visiting_ann()
-  following = bench.visit("x y", area: "west-2", moved_to: "202")
-  expect not bench.may_save(id, following)
+  following = bench.visit("x y", area: "terrace", moved_to: "203")
+  expect not bench.may_put(id, following)
 
-  bench.ask("desk", "MOVE 201 202")
-  expect bench.may_save(id, following)
-  expect not bench.may_save(id, bench.visit("x y", area: "west-2"))
-  expect not bench.may_save(id, bench.visit("x y", area: "terrace", moved_to: "203"))
-  expect not bench.may_save(
+  bench.ask("desk", "MOVE 201 203")
+  expect bench.may_put(id, following)
+  expect not bench.may_put(id, bench.visit("x y", area: "terrace"))
+  expect not bench.may_put(id, bench.visit("x y", area: "west-2", moved_to: "202"))
+  expect not bench.may_put(
     id,
-    bench.visit("x y", area: "west-2", moved_to: "202", step_free: true),
+    bench.visit("x y", area: "terrace", moved_to: "203", step_free: true),
   )
 }
 
 // Whether the store would let a change spend this many uses of an invitation, and save these
 // visits.
 fn Bench.may_enter(self, id: InvitationId, uses: Int, visits: [Visit]) -> Bool {
-  broken = helpers.rule_broken_by(@state, @now, state => {
+  @may_save(state => {
     for _ in 0..uses { state.invitations.spend_use(id) }
     for number, visit in visits { state.visits.put("visit-{number}", visit) }
   })
-
-  broken is none
 }
 
 test "the store lets an invitation begin one visit for each use, to its own guest" {

@@ -1,13 +1,4 @@
-import ./bench { Bench }
-
-// Ann is in 201 and Bo is in 202, and a visitor at the gate is ringing Ann.
-fn ringing_ann() -> (Bench, CallId) {
-  var bench = Bench()
-  bench.check_in("ann", "201")
-  bench.check_in("bo", "202")
-  id = bench.ask("gate", "CALL 201")
-  (bench, id)
-}
+import ./bench { Bench, ringing_ann }
 
 test "the two ends of a call hear each other, and nobody else does" {
   var (bench, id) = ringing_ann()
