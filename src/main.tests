@@ -47,20 +47,26 @@ fn connect_panel(panel: Str) {
   expect send(panel, "PANEL {token_of(panel)}") == "OK {panel}"
 }
 
-// Checks a guest in until tomorrow, signs their handset in, and returns their token.
-fn connect_guest(connection: Str, apartment: Str) -> Text {
-  token = send("desk", "CHECKIN {apartment} {tomorrow}").trim_prefix("OK ")
+// Checks a guest in until tomorrow, and returns their token.
+fn check_in(apartment: Str) -> ignorable Text {
+  reply = send("desk", "CHECKIN {apartment} {tomorrow}")
+  expect reply.starts_with("OK ")
+  reply.trim_prefix("OK ")
+}
+
+// Checks a guest in, signs their handset in, and returns their token.
+fn connect_guest(connection: Str, apartment: Str) -> ignorable Text {
+  token = check_in(apartment)
   expect send(connection, "GUEST {token}") == "OK {apartment}"
   token
 }
 
-// Connects the desk, the gate's panel, and Ann in 201.
-fn with_ann(scenario: fn()) {
+// Connects the desk, the gate's panel and Ann's handset, and gives the scenario her token.
+fn with_ann_in(apartment: Str, scenario: fn(Text)) {
   with_server(() => {
     connect_desk("desk")
     connect_panel("gate")
-    _ = connect_guest("ann", "201")
-    scenario()
+    scenario(connect_guest("ann", apartment))
   })
 }
 
@@ -90,7 +96,7 @@ test "a stay outlasts a power failure, and its token is never saved" {
 test "the desk moves the end of a stay, and checks a guest out" {
   with_server(() => {
     connect_desk("desk")
-    for apartment in ["201", "101"] { _ = send("desk", "CHECKIN {apartment} {tomorrow}") }
+    for apartment in ["201", "101"] { check_in(apartment) }
     expect send("desk", "UNTIL 201 2027-03-05T12:00:00+01:00") == "OK"
     expect send("desk", "STAYS") == "OK 101={tomorrow} 201=2027-03-05T11:00:00.000Z"
     expect send("desk", "CHECKOUT 201") == "OK"
@@ -100,23 +106,18 @@ test "the desk moves the end of a stay, and checks a guest out" {
 }
 
 test "a checkout disconnects the guest's handsets, and their token stops working" {
-  with_server(() => {
-    connect_desk("desk")
-    token = connect_guest("ann", "201")
+  with_ann_in("201", token => {
     expect send("tablet", "GUEST {token}") == "OK 201"
     expect send("desk", "CHECKOUT 201") == "OK"
     expect receive("ann") == "BYE checked_out" and receive("tablet") == "BYE checked_out"
 
-    _ = connect_guest("bo", "201")
+    connect_guest("bo", "201")
     expect send("ann-again", "GUEST {token}") == "BYE bad_token"
   })
 }
 
 test "only the desk manages stays and closures" {
-  with_server(() => {
-    connect_desk("desk")
-    connect_panel("gate")
-    _ = connect_guest("ann", "201")
+  with_ann_in("201", _ => {
     for line in [
       "STAYS",
       "CHECKOUT 201",
@@ -177,7 +178,7 @@ test "a shutdown doesn't wait for an idle client" {
 // ## Calls
 
 test "an unanswered call rings the guest, then the desk, and then ends" {
-  with_ann(() => {
+  with_ann_in("201", _ => {
     set_disk_fault(each(:ok, :full))
     id = call("gate", "201 step-free")
     expect receive("ann") == "RING {id} gate 201 step-free"
@@ -194,7 +195,7 @@ test "an unanswered call rings the guest, then the desk, and then ends" {
 }
 
 test "a panel has one call at a time, which ends when it hangs up or disconnects" {
-  with_ann(() => {
+  with_ann_in("201", _ => {
     expect send("gate", "CALL 999") == "ERR no_such_apartment"
     first = call("gate", "desk")
     expect send("gate", "CALL 201") == "ERR in_a_call"
@@ -208,9 +209,7 @@ test "a panel has one call at a time, which ends when it hangs up or disconnects
 }
 
 test "a stay that runs out ends for good, even if the clock is set back" {
-  with_server(() => {
-    connect_desk("desk")
-    token = connect_guest("ann", "201")
+  with_ann_in("201", token => {
     move_clock(27h)
     wait(2s)
     expect receive("ann") == "BYE checked_out"
@@ -221,15 +220,12 @@ test "a stay that runs out ends for good, even if the clock is set back" {
 }
 
 test "when several handsets answer at once, just one gets the call" {
-  with_server(() => {
-    connect_desk("desk")
-    connect_panel("gate")
-    token = connect_guest("phone", "201")
+  with_ann_in("201", token => {
     expect send("tablet", "GUEST {token}") == "OK 201"
     id = call("gate", "201")
 
     heard =
-      simulate(only: [], () => tasks.map(["phone", "tablet"], name => send(name, "ANSWER {id}")))
+      simulate(only: [], () => tasks.map(["ann", "tablet"], name => send(name, "ANSWER {id}")))
     expect heard.count(text => text.lines().has("OK")) == 1
     expect heard.count(text => text.lines().has("ERR no_such_call")) == 1
     expect receive("gate") == "ANSWERED {id}"
@@ -237,7 +233,7 @@ test "when several handsets answer at once, just one gets the call" {
 }
 
 test "a call to an empty apartment reaches the desk on the same tick as one to a guest" {
-  with_ann(() => {
+  with_ann_in("201", _ => {
     connect_panel("entrance")
     ids = tasks.map(
       [("gate", "201"), ("entrance", "202")],
@@ -256,7 +252,7 @@ test "a call to an empty apartment reaches the desk on the same tick as one to a
 }
 
 test "a checkout in mid-conversation looks to the visitor like a hang-up" {
-  with_ann(() => {
+  with_ann_in("201", _ => {
     id = call("gate", "201")
     _ = send("ann", "ANSWER {id}")
     _ = if each(true, false) { send("desk", "CHECKOUT 201") } else { send("ann", "HANGUP {id}") }
@@ -270,7 +266,7 @@ fn talk_until_stuck(speaker: Str, id: Str) {
 }
 
 test "a panel that died in mid-conversation and reconnects has just its new call" {
-  with_ann(() => {
+  with_ann_in("201", _ => {
     id = call("gate", "201")
     _ = send("ann", "ANSWER {id}")
     talk_until_stuck("ann", id)
@@ -284,10 +280,7 @@ test "a panel that died in mid-conversation and reconnects has just its new call
 type Departure = panel_replaced | handset_replaced | checked_out | stay_ran_out | disconnected
 
 test "however one end of a call is cut off, the call ends, even if that end has stopped reading" {
-  with_server(() => {
-    connect_desk("desk")
-    connect_panel("gate")
-    token = connect_guest("ann", "201")
+  with_ann_in("201", token => {
     id = call("gate", "201")
     _ = send("ann", "ANSWER {id}")
     _ = receive("gate")
@@ -312,7 +305,7 @@ test "however one end of a call is cut off, the call ends, even if that end has 
 }
 
 test "on a full disk, a guest whose stay has run out isn't rung, and calls reach the desk" {
-  with_ann(() => {
+  with_ann_in("201", _ => {
     set_disk_fault(:full)
     move_clock(27h)
     id = call("gate", "201")
@@ -324,7 +317,7 @@ test "on a full disk, a guest whose stay has run out isn't rung, and calls reach
 
 // The simulated disk refuses every write, so the store's reserved space doesn't help here.
 test "the desk is told if a checkout can't be saved" {
-  with_ann(() => {
+  with_ann_in("201", _ => {
     set_disk_fault(:full)
     expect send("desk", "CHECKOUT 201") == "ERR unavailable"
     set_disk_fault(:ok)
@@ -333,7 +326,7 @@ test "the desk is told if a checkout can't be saved" {
 }
 
 test "a visitor who leaves while the disk is failing doesn't leave their call behind" {
-  with_ann(() => {
+  with_ann_in("201", _ => {
     id = call("gate", "201")
     _ = send("ann", "ANSWER {id}")
     set_disk_fault(:error)
@@ -348,10 +341,7 @@ test "a visitor who leaves while the disk is failing doesn't leave their call be
 }
 
 test "whatever the disk does, devices that have gone leave no call, and take nobody's place" {
-  with_server(() => {
-    connect_desk("desk")
-    connect_panel("gate")
-    token = connect_guest("ann", "201")
+  with_ann_in("201", token => {
     others = List.filled_by(7, n => "handset-{n}")
     for handset in others { expect send(handset, "GUEST {token}") == "OK 201" }
     id = call("gate", "201")
@@ -385,7 +375,7 @@ fn reconnect_panel(panel: Str) {
 }
 
 test "a visit and the closures outlast a power failure, and no code is saved or logged" {
-  with_ann(() => {
+  with_ann_in("201", _ => {
     since = checkpoint()
     codes = approved_visitor()
     expect send("gate", "PASS {codes["gate"]}") == "OPEN gate"
@@ -408,8 +398,8 @@ test "a visit and the closures outlast a power failure, and no code is saved or 
 }
 
 test "a detour and a revocation outlast a power failure" {
-  with_ann(() => {
-    _ = connect_guest("bo", "203")
+  with_ann_in("201", _ => {
+    connect_guest("bo", "203")
     id = call("gate", "203")
     expect send("bo", "APPROVE {id}").contains("east-terrace")
     replaced = helpers.codes_in(receive("gate"))
@@ -436,7 +426,7 @@ test "a detour and a revocation outlast a power failure" {
 }
 
 test "whatever fails, a pass never opens its door twice" {
-  with_ann(() => {
+  with_ann_in("201", _ => {
     line = "PASS {approved_visitor()["gate"]}"
     var replies: List<Text> = [simulate(() => send("gate", line))]
     for _ in 0..2 {
@@ -451,7 +441,7 @@ test "whatever fails, a pass never opens its door twice" {
 }
 
 test "whatever fails, a checkout that was confirmed stays done" {
-  with_ann(() => {
+  with_ann_in("201", _ => {
     codes = approved_visitor()
     reply = simulate(() => send("desk", "CHECKOUT 201"))
     power_loss()
@@ -462,7 +452,7 @@ test "whatever fails, a checkout that was confirmed stays done" {
 }
 
 test "an approval that races a checkout opens nothing" {
-  with_ann(() => {
+  with_ann_in("201", _ => {
     id = call("gate", "201")
     _ = simulate(
       only: [],
@@ -475,7 +465,7 @@ test "an approval that races a checkout opens nothing" {
 }
 
 test "a door isn't left to open after a checkout, when its panel has sent more requests" {
-  with_ann(() => {
+  with_ann_in("201", _ => {
     to_ann = approved_visitor()["gate"]
     var lines = "PASS {to_ann}"
     for _ in 0..3 {
@@ -493,7 +483,7 @@ test "a door isn't left to open after a checkout, when its panel has sent more r
 }
 
 test "a ring isn't left to arrive after a checkout, when the handset has sent more requests" {
-  with_ann(() => {
+  with_ann_in("201", _ => {
     connect_desk("other-desk")
     set_disk_fault(:slow(2s))
 
@@ -511,7 +501,7 @@ test "a ring isn't left to arrive after a checkout, when the handset has sent mo
 }
 
 test "a door stays shut if the use of its pass can't be saved" {
-  with_ann(() => {
+  with_ann_in("201", _ => {
     line = "PASS {approved_visitor()["gate"]}"
     set_disk_fault(:full)
     expect send("gate", line) == "ERR unavailable"
@@ -521,7 +511,7 @@ test "a door stays shut if the use of its pass can't be saved" {
 }
 
 test "a line that's too long closes the connection" {
-  with_ann(() => {
+  with_ann_in("201", _ => {
     expect send("gate", "PASS {"0".repeat(2_048)}") == "BYE too_long"
   })
 }
@@ -535,7 +525,7 @@ fn invite(terms: Str) -> (Text, Text) {
 }
 
 test "an invitation that's over stays over if the clock is set back, and its visit goes on" {
-  with_ann(() => {
+  with_ann_in("201", _ => {
     (id, code) = invite("2027-03-01T08:00:00Z 2027-03-01T09:01:00Z 5")
     passes = helpers.codes_in(send("gate", "ENTER {code}"))
     wait(90s)
@@ -547,12 +537,9 @@ test "an invitation that's over stays over if the clock is set back, and its vis
 }
 
 test "an arrival reaches each of the guest's connected handsets, and nobody else" {
-  with_server(() => {
-    connect_desk("desk")
-    connect_panel("gate")
-    token = connect_guest("ann", "101")
+  with_ann_in("101", token => {
     expect send("tablet", "GUEST {token}") == "OK 101"
-    _ = connect_guest("bo", "203")
+    connect_guest("bo", "203")
     (id, code) = invite("{wide} 2")
 
     visit = send("gate", "ENTER {code}").words().list()[1]
@@ -563,10 +550,8 @@ test "an arrival reaches each of the guest's connected handsets, and nobody else
 }
 
 test "when two panels show an invitation's last use at once, one gets it, and a crash changes nothing" {
-  with_server(() => {
-    connect_desk("desk")
-    for panel in ["gate", "entrance"] { connect_panel(panel) }
-    token = connect_guest("ann", "101")
+  with_ann_in("101", token => {
+    connect_panel("entrance")
     (id, code) = invite("{wide} 1")
     replies = simulate(
       only: [],
@@ -590,11 +575,8 @@ test "when two panels show an invitation's last use at once, one gets it, and a 
 }
 
 test "invitations, spent uses and withdrawals outlast a power failure, and no code is saved or logged" {
-  with_server(() => {
+  with_ann_in("201", token => {
     since = checkpoint()
-    connect_desk("desk")
-    connect_panel("gate")
-    token = connect_guest("ann", "201")
     (kept, kept_code) = invite("{wide} 3 step-free")
     (withdrawn, withdrawn_code) = invite("{wide} 3")
     good = helpers.codes_in(send("gate", "ENTER {kept_code}"))
@@ -620,7 +602,7 @@ test "invitations, spent uses and withdrawals outlast a power failure, and no co
 }
 
 test "whatever fails, an invitation admits nobody beyond its uses" {
-  with_ann(() => {
+  with_ann_in("201", _ => {
     line = "ENTER {invite("{wide} 1").1}"
     var replies: List<Text> = [simulate(() => send("gate", line))]
     for _ in 0..2 {
@@ -635,7 +617,7 @@ test "whatever fails, an invitation admits nobody beyond its uses" {
 }
 
 test "whatever fails, a withdrawal that was confirmed stays done" {
-  with_ann(() => {
+  with_ann_in("201", _ => {
     (id, code) = invite("{wide} 2")
     passes = helpers.codes_in(send("gate", "ENTER {code}"))
     _ = receive("ann")
@@ -653,7 +635,7 @@ test "whatever fails, a withdrawal that was confirmed stays done" {
 }
 
 test "an arrival that races a withdrawal or a checkout opens nothing" {
-  with_ann(() => {
+  with_ann_in("201", _ => {
     (id, code) = invite("{wide} 2")
     (sender, line): (Text, Text) = each(("ann", "UNINVITE {id}"), ("desk", "CHECKOUT 201"))
     (entered, ended) = simulate(
@@ -668,7 +650,7 @@ test "an arrival that races a withdrawal or a checkout opens nothing" {
 }
 
 test "an arrival that can't be saved spends nothing, and tells nobody" {
-  with_ann(() => {
+  with_ann_in("201", _ => {
     line = "ENTER {invite("{wide} 1").1}"
     set_disk_fault(:full)
     expect send("gate", line) == "ERR unavailable"
@@ -681,11 +663,9 @@ test "an arrival that can't be saved spends nothing, and tells nobody" {
 // ## Moves
 
 test "a move outlasts a crash, ignores closures, and can be undone" {
-  with_server(() => {
-    connect_desk("desk")
-    token = connect_guest("ann", "101")
+  with_ann_in("101", token => {
     expect send("tablet", "GUEST {token}") == "OK 101"
-    _ = connect_guest("bo", "203")
+    connect_guest("bo", "203")
     expect send("desk", "CLOSE east-2") == "OK" and send("desk", "MOVE 101 201") == "OK"
     for handset in ["ann", "tablet"] { expect receive(handset) == "MOVED 201" }
     expect receive("bo") == ""
@@ -707,10 +687,8 @@ fn race_desks(first: Str, second: Str) -> (Text, Text) {
 }
 
 test "when two desks move two guests into one apartment, one stays where they were" {
-  with_server(() => {
-    connect_desk("desk")
-    _ = connect_guest("ann", "101")
-    _ = connect_guest("bo", "203")
+  with_ann_in("101", _ => {
+    connect_guest("bo", "203")
     replies = race_desks("MOVE 101 201", "MOVE 203 201")
     expect (replies, receive("ann"), receive("bo"), send("desk", "STAYS"))
       == if replies.0 == "OK" {
@@ -722,7 +700,7 @@ test "when two desks move two guests into one apartment, one stays where they we
 }
 
 test "when two desks move one guest, or move them and check them out, just one does" {
-  with_ann(() => {
+  with_ann_in("201", _ => {
     (line, stays): (Text, Text) =
       each(("MOVE 201 202", "OK 202={tomorrow}"), ("CHECKOUT 201", "OK"))
     replies = race_desks("MOVE 201 101", line)
@@ -736,9 +714,7 @@ test "when two desks move one guest, or move them and check them out, just one d
 }
 
 test "a handset that signs in during a move ends up knowing the new apartment" {
-  with_server(() => {
-    connect_desk("desk")
-    token = connect_guest("ann", "201")
+  with_ann_in("201", token => {
     (welcome, _) = simulate(
       only: [],
       () => tasks.all(() => send("tablet", "GUEST {token}"), () => send("desk", "MOVE 201 101")),
@@ -748,10 +724,7 @@ test "a handset that signs in during a move ends up knowing the new apartment" {
 }
 
 test "whatever fails, a move is done whole or not at all, and the invitation and visit go with it" {
-  with_server(() => {
-    connect_desk("desk")
-    connect_panel("gate")
-    token = connect_guest("ann", "201")
+  with_ann_in("201", token => {
     (id, code) = invite("{wide} 2")
     passes = helpers.codes_in(send("gate", "ENTER {code}"))
     reply = simulate(() => send("desk", "MOVE 201 101"))
@@ -778,7 +751,7 @@ test "whatever fails, a move is done whole or not at all, and the invitation and
 }
 
 test "a move that can't be saved tells nobody" {
-  with_ann(() => {
+  with_ann_in("201", _ => {
     set_disk_fault(:full)
     expect send("desk", "MOVE 201 101") == "ERR unavailable"
     set_disk_fault(:ok)
@@ -789,86 +762,73 @@ test "a move that can't be saved tells nobody" {
 
 // ## Several handsets
 
-data Tokens { of_101: Text, of_203: Text }
-
-// Connects the desk, the gate's panel, and the handset "a" in 101. The guest in 203 has none yet.
-fn with_two_stays(scenario: fn(Tokens)) {
-  with_server(() => {
-    connect_desk("desk")
-    connect_panel("gate")
-    of_101 = send("desk", "CHECKIN 101 2099-01-01T11:00:00Z").trim_prefix("OK ")
-    of_203 = send("desk", "CHECKIN 203 2099-01-01T11:00:00Z").trim_prefix("OK ")
-    expect send("a", "GUEST {of_101}") == "OK 101"
-    scenario(Tokens { of_101, of_203 })
-  })
-}
-
-// Has "a" pick up a call from the gate, and returns its id.
+// Has Ann, in 101, pick up a call from the gate, and returns its id.
 fn picked_up_call() -> Text {
   id = call("gate", "101")
-  expect send("a", "ANSWER {id}") == "RING {id} gate 101\nOK\nQUIET {id}"
+  expect send("ann", "ANSWER {id}") == "RING {id} gate 101\nOK\nQUIET {id}"
   expect receive("gate") == "ANSWERED {id}"
   id
 }
 
 test "a guest whose handset reconnects during a call can still let their visitor in" {
-  with_two_stays(tokens => {
+  with_ann_in("101", token => {
     id = picked_up_call()
-    expect send("b", "GUEST {tokens.of_101}") == "OK 101"
-    expect send("b", "APPROVE {id}") == "OK gate stairs"
+    expect send("tablet", "GUEST {token}") == "OK 101"
+    expect send("tablet", "APPROVE {id}") == "OK gate stairs"
 
     heard = receive("gate")
     codes = helpers.codes_in(heard)
     expect heard == "PASSES {id} gate={codes["gate"]} stairs={codes["stairs"]}\nENDED {id}"
-    expect receive("a") == "ENDED {id}" and receive("b") == ""
+    expect receive("ann") == "ENDED {id}" and receive("tablet") == ""
     expect send("gate", "PASS {codes["gate"]}") == "OPEN gate"
-    expect send("a", "APPROVE {id}") == "ERR no_such_call" and send("a", "REVOKE {id}") == "OK"
+    expect send("ann", "APPROVE {id}") == "ERR no_such_call" and send("ann", "REVOKE {id}") == "OK"
   })
 }
 
 test "a guest's other handset can approve the call that they picked up, and do nothing else to it" {
-  with_two_stays(tokens => {
-    expect send("b", "GUEST {tokens.of_101}") == "OK 101"
-    expect send("neighbor", "GUEST {tokens.of_203}") == "OK 203"
+  with_ann_in("101", token => {
+    bos_token = check_in("203")
+    expect send("tablet", "GUEST {token}") == "OK 101"
+    expect send("bo", "GUEST {bos_token}") == "OK 203"
     id = picked_up_call()
-    expect receive("b") == "RING {id} gate 101\nQUIET {id}"
+    expect receive("tablet") == "RING {id} gate 101\nQUIET {id}"
     for line in ["ANSWER {id}", "DECLINE {id}", "SAY {id} hello", "HANGUP {id}"] {
-      expect send("b", line) == "ERR no_such_call"
+      expect send("tablet", line) == "ERR no_such_call"
     }
 
-    for other in ["neighbor", "desk"] { expect send(other, "APPROVE {id}") == "ERR no_such_call" }
-    expect send("b", "APPROVE {id} step-free") == "OK gate entrance elevator-1"
+    for other in ["bo", "desk"] { expect send(other, "APPROVE {id}") == "ERR no_such_call" }
+    expect send("tablet", "APPROVE {id} step-free") == "OK gate entrance elevator-1"
   })
 }
 
 test "after a move, a call that was picked up is its guest's to approve, and not the next guest's" {
-  with_two_stays(tokens => {
+  with_ann_in("101", token => {
     id = picked_up_call()
     expect send("desk", "MOVE 101 202") == "OK"
-    _ = connect_guest("next-guest", "101")
+    connect_guest("next-guest", "101")
     expect send("next-guest", "APPROVE {id}") == "ERR no_such_call"
-    expect send("b", "GUEST {tokens.of_101}") == "OK 202"
-    expect send("b", "APPROVE {id}") == "OK gate entrance elevator-2 west-door"
+    expect send("tablet", "GUEST {token}") == "OK 202"
+    expect send("tablet", "APPROVE {id}") == "OK gate entrance elevator-2 west-door"
   })
 }
 
 test "a call outlasts another handset's refused approval, but not the handset that picked it up" {
-  with_two_stays(tokens => {
+  with_ann_in("101", token => {
     id = picked_up_call()
-    expect send("b", "GUEST {tokens.of_101}") == "OK 101"
+    expect send("tablet", "GUEST {token}") == "OK 101"
     expect send("desk", "CLOSE courtyard") == "OK"
-    expect send("b", "APPROVE {id}") == "ERR no_route"
-    expect send("a", "SAY {id} wait") == "OK" and receive("gate") == "HEAR {id} wait"
+    expect send("tablet", "APPROVE {id}") == "ERR no_route"
+    expect send("ann", "SAY {id} wait") == "OK" and receive("gate") == "HEAR {id} wait"
 
-    close("a")
+    close("ann")
     expect receive("gate") == "ENDED {id}"
     expect send("desk", "REOPEN courtyard") == "OK"
-    expect send("b", "APPROVE {id}") == "ERR no_such_call"
+    expect send("tablet", "APPROVE {id}") == "ERR no_such_call"
   })
 }
 
 test "only the desk that picked a call up can approve it" {
-  with_two_stays(_ => {
+  with_ann_in("101", _ => {
     connect_desk("other-desk")
     id = call("gate", "desk")
     expect send("desk", "ANSWER {id}") == "RING {id} gate desk\nOK\nQUIET {id}"
@@ -879,11 +839,14 @@ test "only the desk that picked a call up can approve it" {
 }
 
 test "when several of a guest's handsets approve at once, the visitor gets one set of passes" {
-  with_two_stays(tokens => {
+  with_ann_in("101", token => {
     id = picked_up_call()
-    for handset in ["b", "c"] { expect send(handset, "GUEST {tokens.of_101}") == "OK 101" }
+    for handset in ["tablet", "watch"] { expect send(handset, "GUEST {token}") == "OK 101" }
 
-    heard = simulate(only: [], () => tasks.map(["a", "b", "c"], name => send(name, "APPROVE {id}")))
+    heard = simulate(
+      only: [],
+      () => tasks.map(["ann", "tablet", "watch"], name => send(name, "APPROVE {id}")),
+    )
     expect heard.count(text => text.lines().has("OK gate stairs")) == 1
     expect heard.count(text => text.lines().has("ERR no_such_call")) == 2
     expect receive("gate").count("PASSES") == 1
@@ -909,11 +872,12 @@ fn sign_in_among(edit connected: List<Text>, name: Str, greeting: Str) -> List<T
 fn stop_clock() { move_clock(-55s) }
 
 test "handsets are replaced in the order that they signed in, even if the clock stands still" {
-  with_two_stays(tokens => {
+  with_ann_in("101", _ => {
+    bos_token = check_in("203")
     if each(false, true) { stop_clock() }
     var connected = List<Text>()
     for n in 1..=16 {
-      replaced = sign_in_among(edit connected, "handset-{n}", "GUEST {tokens.of_203}")
+      replaced = sign_in_among(edit connected, "handset-{n}", "GUEST {bos_token}")
       expect replaced.join(" ") == if n > 8 { "handset-{n - 8}" } else { "" }
     }
 
@@ -934,9 +898,10 @@ test "a 33rd desk replaces the first, even if the clock stands still" {
 }
 
 test "handsets are replaced in the order that they signed in, even if the clock is set back" {
-  with_two_stays(tokens => {
+  with_ann_in("101", _ => {
+    bos_token = check_in("203")
     var connected = List<Text>()
-    greeting = "GUEST {tokens.of_203}"
+    greeting = "GUEST {bos_token}"
     for n in 1..=8 {
       expect sign_in_among(edit connected, "handset-{n}", greeting) == []
     }
@@ -953,7 +918,7 @@ test "handsets are replaced in the order that they signed in, even if the clock 
 }
 
 test "a desk that signs in starts to ring, unless another has declined for them all" {
-  with_two_stays(_ => {
+  with_ann_in("101", _ => {
     dialed_at = checkpoint().at
     id = call("gate", "desk step-free")
     ring = "RING {id} gate desk step-free"
@@ -976,7 +941,7 @@ fn is_seconds_after(seconds: Int, at: Int) -> Bool {
 }
 
 test "any desk can revoke what one desk approved, and a guest can't" {
-  with_two_stays(_ => {
+  with_ann_in("101", _ => {
     connect_desk("second-desk")
     id = call("gate", "desk")
     expect send("desk", "ANSWER {id}") == "RING {id} gate desk\nOK\nQUIET {id}"
@@ -984,7 +949,7 @@ test "any desk can revoke what one desk approved, and a guest can't" {
     codes = helpers.codes_in(receive("gate"))
     expect send("gate", "PASS {codes["gate"]}") == "OPEN gate"
 
-    expect send("a", "REVOKE {id}") == "ERR no_such_visit"
+    expect send("ann", "REVOKE {id}") == "ERR no_such_visit"
     expect send("second-desk", "REVOKE {id}") == "RING {id} gate desk\nQUIET {id}\nOK"
     connect_panel("entrance")
     expect send("entrance", "PASS {codes["entrance"]}") == "ERR denied"
@@ -992,19 +957,17 @@ test "any desk can revoke what one desk approved, and a guest can't" {
 }
 
 test "a call ends when the handset that picked it up is replaced, and the newest can't approve it" {
-  with_two_stays(tokens => {
+  with_ann_in("101", token => {
     id = picked_up_call()
-    for n in 1..=8 {
-      expect send("handset-{n}", "GUEST {tokens.of_101}") == "OK 101"
-    }
+    for n in 1..=8 { expect send("handset-{n}", "GUEST {token}") == "OK 101" }
 
-    expect receive("a") == "BYE replaced" and receive("gate") == "ENDED {id}"
+    expect receive("ann") == "BYE replaced" and receive("gate") == "ENDED {id}"
     expect send("handset-8", "APPROVE {id}") == "ERR no_such_call"
   })
 }
 
 test "a closure keeps its old name after a door is renamed, and can still be lifted" {
-  with_two_stays(tokens => {
+  with_ann_in("101", token => {
     expect send("desk", "CLOSE stairs") == "OK"
     send_sigterm()
     renamed = helpers.example_json.replace(`"name": "stairs"`, `"name": "steps", "panel": "stairs"`)
@@ -1012,10 +975,10 @@ test "a closure keeps its old name after a door is renamed, and can still be lif
     start([])
     connect_desk("new-desk")
     reconnect_panel("gate")
-    expect send("b", "GUEST {tokens.of_101}") == "OK 101"
+    expect send("tablet", "GUEST {token}") == "OK 101"
 
     expect helpers.codes_in(send("new-desk", "CLOSURES")).keys() == ["stairs"]
-    expect send("b", "APPROVE {call("gate", "101")}").lines().has("OK gate steps")
+    expect send("tablet", "APPROVE {call("gate", "101")}").lines().has("OK gate steps")
     expect send("new-desk", "CLOSE stairs") == "ERR no_such_place"
     expect send("new-desk", "REOPEN stairs") == "OK"
     expect send("new-desk", "REOPEN stairs") == "ERR no_such_place"
@@ -1024,38 +987,38 @@ test "a closure keeps its old name after a door is renamed, and can still be lif
 }
 
 test "speech may be in a script that runs from right to left, but can't change the direction" {
-  with_two_stays(_ => {
+  with_ann_in("101", _ => {
     id = picked_up_call()
     expect send("gate", "SAY {id} a\u{202e}b") == "ERR bad_arguments"
-    expect send("gate", "SAY {id} שלום") == "OK" and receive("a") == "HEAR {id} שלום"
+    expect send("gate", "SAY {id} שלום") == "OK" and receive("ann") == "HEAR {id} שלום"
   })
 }
 
 test "a new connection is closed after 10 s of silence, or 30 s with part of a line" {
-  with_two_stays(_ => {
+  with_ann_in("101", _ => {
     began_at = checkpoint().at
     _ = tasks.map([("", 10), ("GUE", 30)], ((sent, seconds)) => {
       reply = write_bytes("stranger-{seconds}", sent, 40s)
       expect reply.bytes().is_empty() and reply.is_closed() and is_seconds_after(seconds, began_at)
     })
 
-    expect send("a", "PING") == "OK"
+    expect send("ann", "PING") == "OK"
   })
 }
 
 test "after a move there and back and a crash, each visit's passes lead to where its host is" {
-  with_two_stays(tokens => {
-    expect send("a", "APPROVE {call("gate", "101")}").lines().has("OK gate stairs")
+  with_ann_in("101", token => {
+    expect send("ann", "APPROVE {call("gate", "101")}").lines().has("OK gate stairs")
     to_101 = helpers.codes_in(receive("gate"))
     expect send("desk", "MOVE 101 202") == "OK"
-    expect send("a", "APPROVE {call("gate", "202")}").contains("west-door")
+    expect send("ann", "APPROVE {call("gate", "202")}").contains("west-door")
     to_202 = helpers.codes_in(receive("gate"))
     expect send("desk", "MOVE 202 101") == "OK"
 
     kill()
     start([])
     reconnect_panel("gate")
-    expect send("b", "GUEST {tokens.of_101}") == "OK 101"
+    expect send("tablet", "GUEST {token}") == "OK 101"
     expect send("gate", "PASS {to_101["gate"]}") == "OPEN gate"
     reply = send("gate", "PASS {to_202["gate"]}")
     detour = helpers.codes_in(reply)
@@ -1066,10 +1029,7 @@ test "after a move there and back and a crash, each visit's passes lead to where
 // ## What README.md warns of a wrong clock
 
 test "a clock that's briefly fast ends a stay and its invitations for good, and the desk starts anew" {
-  with_server(() => {
-    connect_desk("desk")
-    connect_panel("gate")
-    token = connect_guest("ann", "201")
+  with_ann_in("201", token => {
     (_, code) = invite("{wide} 1")
     move_clock(48h)
     wait(3s)
@@ -1077,13 +1037,13 @@ test "a clock that's briefly fast ends a stay and its invitations for good, and 
     expect receive("ann") == "BYE checked_out" and send("desk", "STAYS") == "OK"
     expect send("ann-again", "GUEST {token}") == "BYE bad_token"
 
-    _ = connect_guest("ann-once-more", "201")
+    connect_guest("ann-once-more", "201")
     expect send("ann-once-more", "INVITES") == "OK" and send("gate", "ENTER {code}") == "ERR denied"
   })
 }
 
 test "a jump of the clock either way cancels passes for good, and sends a ringing call to the desk" {
-  with_ann(() => {
+  with_ann_in("201", _ => {
     (_, code) = invite("{wide} 1")
     passes = helpers.codes_in(send("gate", "ENTER {code}"))
     id = call("gate", "201")
@@ -1107,7 +1067,7 @@ test "a jump of the clock either way cancels passes for good, and sends a ringin
 }
 
 test "a step back of under a minute cancels nothing" {
-  with_ann(() => {
+  with_ann_in("201", _ => {
     codes = approved_visitor()
     _ = call("gate", "201")
     stop_clock()
