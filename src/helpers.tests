@@ -34,3 +34,14 @@ pub fn rule_broken_between(before: State, after: State, now: Moment) -> Text? {
   saved_state.run_rules(before, after, edit tx)
   tx.broken_rule.map(rule => "{rule.text()}")
 }
+
+// ## For generated steps
+
+pub type Seconds = Int where 0 <= it <= 200
+
+pub type Minutes = Int where 0 <= it <= 3
+
+pub type Choice = Int where 0 <= it < 4
+
+// Choices count back from the newest.
+pub fn pick(choice: Choice, count: Int) -> Int { count - 1 - choice % count }
