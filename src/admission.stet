@@ -467,33 +467,3 @@ spec fn came_from(visit: Visit, guest: Guest, id: InvitationId) -> Bool {
 fn save(edit state: State, id: CallId, take visit: Visit) {
   if visit.stubs.is_empty() { state.visits.remove(id) } else { state.visits.put(id, visit) }
 }
-
-// This makes their expiry final, even if the clock is later set back.
-pub fn remove_expired(edit state: State, now: Moment) {
-  claim identical(state, State { ..old state, visits: state.visits })
-  claim every id: CallId {
-    if (old state).visits.row(id) is some(visit) and visit.since <= now < visit.since + 3m {
-      state.visits.row(id) == visit
-    } else {
-      state.visits.row(id) is none
-    }
-  }
-
-  // This runs every second, so it doesn't make a list of all the rows.
-  var expired = List<CallId>()
-  for row in state.visits.all() {
-    invariant every id in expired {
-      state.visits.row(id) is some(visit) and visit.has_expired(now)
-    }
-
-    invariant every id: CallId {
-      if state.visits.row(id) is some(visit) and visit.has_expired(now) {
-        expired.has(id) or _rest.rows_left().has(id)
-      }
-    }
-
-    if row.value().has_expired(now) { expired.push(row.key()) }
-  }
-
-  for id in expired { state.visits.remove(id) }
-}

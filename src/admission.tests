@@ -33,13 +33,13 @@ test "a visitor has three minutes to reach each door" {
   var (bench, visitor) = visitor_to("201")
   for door in ["gate", "entrance"] {
     bench.wait(3m - 1ms)
-    remove_expired(edit bench.state, bench.now)
+    visits.remove_ended(edit bench.state.visits, bench.now)
     expect bench.show(visitor, door) == "OPEN {door}"
   }
 
   bench.wait(each(3m, -1h))
   expect bench.show(visitor, "elevator-2") == "ERR denied"
-  remove_expired(edit bench.state, bench.now)
+  visits.remove_ended(edit bench.state.visits, bench.now)
   expect bench.state.visits.size() == 0
 }
 

@@ -4,6 +4,7 @@ import ./names { Name }
 import ./refusal { Refusal }
 import ./secrets { Hash }
 import ./stays { Guest, Stays }
+import ./sweeps
 
 const max_live_per_stay = 20
 
@@ -110,7 +111,6 @@ pub fn Invitations.remove(edit self, guest: Guest, id: InvitationId, now: Moment
   invitation.is_live(now)
 }
 
-// This makes their ends final, even if the clock is later set back.
 pub fn Invitations.remove_ended(edit self, stays: Stays, now: Moment) {
   claim every id: InvitationId {
     if (old self).row(id) is some(was)
@@ -122,32 +122,10 @@ pub fn Invitations.remove_ended(edit self, stays: Stays, now: Moment) {
     }
   }
 
-  // This runs every second, so it doesn't make a list of all the rows.
-  var ended = List<InvitationId>()
-  for row in @by_id.all() {
-    invariant every id in ended {
-      @by_id.row(id) is some(was) and not (was.is_live(now) and stays.has_stay(was.guest, now))
-    }
-
-    invariant every id: InvitationId {
-      if @by_id.row(id) is some(was) and not (was.is_live(now) and stays.has_stay(was.guest, now)) {
-        ended.has(id) or _rest.rows_left().has(id)
-      }
-    }
-
-    invitation = row.value()
-    if not invitation.is_live(now) or not stays.is_staying(invitation.guest, now) {
-      ended.push(row.key())
-    }
-  }
-
-  for id in ended {
-    invariant every other: InvitationId {
-      @row(other) == (old self).row(other) or (@row(other) is none and ended.has(other))
-    }
-
-    @by_id.remove(id)
-  }
+  sweeps.remove_where(
+    edit @by_id,
+    invitation => not invitation.is_live(now) or not stays.is_staying(invitation.guest, now),
+  )
 }
 
 // ## Rules for every change

@@ -5,10 +5,9 @@ import ./calls { Call, CallId, Callee }
 import ./invitations { InvitationId, Invitations }
 import ./names { Name }
 import ./refusal { Goodbye }
-import ./secrets { Hash }
 import ./sessions { Party, SessionId, Sessions }
 import ./stays { Guest, Stays }
-import ./visits { Host, Visit }
+import ./visits { Host, Visit, Visits }
 
 pub data CallIndexes { participant: store.Index<SessionId>, ringing_at: store.Index<Text> }
 
@@ -24,19 +23,10 @@ pub CallIndexes is store.Indexes<CallId, Call> {
   }
 }
 
-pub data VisitIndexes { next_code: store.Index<Hash>, invitation: store.Index<InvitationId> }
-
-pub VisitIndexes is store.Indexes<CallId, Visit> {
-  fn add_keys(edit self, _id: CallId, visit: Visit) {
-    if visit.stubs.first() is some(next) { @next_code.add_unique(next.code_hash) }
-    if visit.invitation is some(invitation) { @invitation.add(invitation) }
-  }
-}
-
 pub data State {
   stays: Stays = Stays(),
   closures: store.Table<Name, Moment> = store.Table(),  // When each door or area was closed.
-  visits: store.Table<CallId, Visit, store.InMemory, VisitIndexes> = store.Table(),
+  visits: Visits = store.Table(),
   invitations: Invitations = Invitations(),
   sessions: Sessions = Sessions(),
   calls: store.Table<CallId, Call, store.Unsaved, CallIndexes> = store.Table(),

@@ -3,6 +3,7 @@ import server/store
 import ./names { Name }
 import ./refusal { Refusal }
 import ./secrets { Hash }
+import ./sweeps
 
 // The holder of one stay. The stays that begin in an apartment are numbered, so its next guest is
 // never taken for its last. `Stays.apartment_of` says where a guest is now.
@@ -244,16 +245,13 @@ pub fn Stays.move_guest(edit self, from: Name, to: Name, now: Moment) -> Guest {
   guest
 }
 
-// This makes their ends final, even if the clock is later set back.
 pub fn Stays.remove_ended(edit self, now: Moment) {
   claim readmits_nobody(old self, self)
   claim every apartment: Name {
     @by_apartment.row(apartment) == (old self).current(apartment, now)
   }
 
-  for (apartment, stay) in @by_apartment.all().to_list() {
-    if stay.until <= now { @by_apartment.remove(apartment) }
-  }
+  sweeps.remove_where(edit @by_apartment, stay => stay.until <= now)
 }
 
 // Returns each occupied apartment, and when its stay ends.

@@ -1,10 +1,10 @@
 // Acts on time limits as they pass, and finishes what a failing store has left undone.
 import tasks
 import server/rules
-import ./admission
 import ./presence
 import ./state { database, State }
 import ./switchboard
+import ./visits
 
 const interval = 1s
 
@@ -15,7 +15,7 @@ pub fn run() {
     sweep((state, now) => switchboard.time_out_calls(edit state, now))
     sweep((state, now) => state.stays.remove_ended(now))
     sweep((state, now) => state.invitations.remove_ended(state.stays, now))
-    sweep((state, now) => admission.remove_expired(edit state, now))
+    sweep((state, now) => visits.remove_ended(edit state.visits, now))
   }
 }
 

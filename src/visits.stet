@@ -1,12 +1,14 @@
 // One approved or invited visit, with the passes that it has left.
 import server/store
 import ./building { Door }
+import ./calls { CallId }
 import ./invitations { InvitationId }
 import ./names { Name }
 import ./routes { Goal }
 import ./secrets { Hash }
 import ./sessions { Party }
 import ./stays { Guest }
+import ./sweeps
 import ./timing
 
 // How long a visitor has to reach each door.
@@ -89,4 +91,29 @@ pub fn Visit.door_for(self, code_hash: Hash, now: Moment) -> Name? {
 pub fn Visit.use_up(edit self, code_hash: Hash, now: Moment) {
   @stubs.retain(stub => stub.code_hash != code_hash)
   @since = now
+}
+
+// ## All of the visits
+
+pub data VisitIndexes { next_code: store.Index<Hash>, invitation: store.Index<InvitationId> }
+
+pub VisitIndexes is store.Indexes<CallId, Visit> {
+  fn add_keys(edit self, _id: CallId, visit: Visit) {
+    if visit.stubs.first() is some(next) { @next_code.add_unique(next.code_hash) }
+    if visit.invitation is some(invitation) { @invitation.add(invitation) }
+  }
+}
+
+pub type Visits = store.Table<CallId, Visit, store.InMemory, VisitIndexes>
+
+pub fn remove_ended(edit visits: Visits, now: Moment) {
+  claim every id: CallId {
+    if (old visits).row(id) is some(visit) and visit.since <= now < visit.since + 3m {
+      visits.row(id) == visit
+    } else {
+      visits.row(id) is none
+    }
+  }
+
+  sweeps.remove_where(edit visits, visit => visit.has_expired(now))
 }

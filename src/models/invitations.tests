@@ -1,8 +1,8 @@
 // Compares invitations and their passes with a model written from README.md and NOTES.md.
 import clock { FakeRandom }
-import ../admission
 import ../bench { Bench, Invited }
 import ../helpers { Choice, Minutes, codes_in, pick }
+import ../visits
 
 // Without this, random numbers are generated like any other input, and so repeat.
 with Random = FakeRandom.new()
@@ -149,7 +149,7 @@ fn InvitationModel.take_step(edit self, step: InvitationStep) {
     :wait(minutes) => @bench.wait(1m * minutes)
     :sweep => {
       @bench.state.invitations.remove_ended(@bench.state.stays, now)
-      admission.remove_expired(edit @bench.state, now)
+      visits.remove_ended(edit @bench.state.visits, now)
     }
   }
 }
