@@ -37,10 +37,7 @@ pub type Call {
   claim @callee == @dial.callee or @callee is :desk
 
   // A call keeps its visitor, where they are and what they asked for.
-  claim every method {
-    (@visitor, @panel, @dial.callee) == old (@visitor, @panel, @dial.callee)
-      and (if old @dial.step_free { @dial.step_free })
-  }
+  claim every method { (@visitor, @panel, @dial) == old (@visitor, @panel, @dial) }
 
 pub fn Call.new(visitor: SessionId, panel: Name, dial: Dial, now: Moment) -> Call {
   Call { visitor, panel, dial, callee: dial.callee, since: now }
@@ -91,21 +88,6 @@ pub fn Call.decline(edit self, at: Callee) {
 
   if @ringing_at() != at { fail Refusal.no_such_call }
   @stage = :declined
-}
-
-// Ends the call with a yes. The host may ask for a step-free route on the visitor's behalf.
-pub fn Call.approve(edit self, at: Callee, has_picked_up: Bool, step_free: Bool) {
-  // Only a host who is being rung, or the one who picked up, can approve.
-  claim succeeds
-    == ((old @stage is :ringing and at == @callee) or (old @stage is :talking(_) and has_picked_up))
-  claim if succeeds {
-    @stage is :over and @dial.step_free == (old @dial.step_free or step_free)
-  }
-
-  is_theirs = if @stage is :talking(_) { has_picked_up } else { @ringing_at() == at }
-  if not is_theirs { fail Refusal.no_such_call }
-  if step_free { @dial.step_free = true }
-  @end()
 }
 
 pub fn Call.end(edit self) { @stage = :over }

@@ -68,6 +68,9 @@ pub fn approve(
     fails Refusal.no_such_call
   }
 
+  // An approval ends its call, so there can't be a second.
+  claim if succeeds { state.calls.row(approval.id) is none }
+
   // The visit's passes lead from the calling panel to this host, without steps if either end asked
   // for that. They're the ones that the visitor is sent.
   claim if succeeds and (old state).calls.row(approval.id) is some(approved) {
@@ -93,21 +96,25 @@ pub fn approve(
 
   id = approval.id
   var call = find_call(state, id)
-  call.approve(state.place_of(host), has_picked_up(state, session, host, call), approval.step_free)
-  passes =
-    admission.admit(edit state, building, id, call.panel, host, call.dial.step_free, none, now)
+  if not can_approve(state, session, host, call) { fail Refusal.no_such_call }
+
+  step_free = call.dial.step_free or approval.step_free
+  passes = admission.admit(edit state, building, id, call.panel, host, step_free, none, now)
   state.sessions.tell(call.visitor, :passes(id, passes))
+  call.end()
   publish(edit state, id, call)
   passes.map(pass => pass.door)
 }
 
-// A stay's handsets are all one guest's, but each desk is somebody else.
-fn has_picked_up(state: State, session: SessionId, host: Host, call: Call) -> Bool {
-  :talking(answerer) = call.stage else return false
+// A call is for whoever it's ringing, until somebody picks it up. Then it's theirs. A stay's
+// handsets are all one guest's, but each desk is somebody else.
+fn can_approve(state: State, session: SessionId, host: Host, call: Call) -> Bool {
+  :talking(answerer) = call.stage else return call.ringing_at() == state.place_of(host)
   answerer == session or (host is :guest(_) and state.sessions.party_of(answerer) == host.party())
 }
 
-// A call is its guest's, whichever handset they use. One that a desk has picked up is that desk's.
+// This is the rule that claims hold `can_approve` to, so it's written separately. A call is its
+// guest's, whichever handset they use. One that a desk has picked up is that desk's.
 pub spec fn may_approve(state: State, session: SessionId, party: Party, id: CallId) -> Bool {
   call = state.calls.row(id) else return false
   match (call.stage, party) {
