@@ -21,8 +21,8 @@ pub fn run(edit state: State, building: Building, request: Management, now: Mome
       state.stays.check_out(apartment, now)
       "OK"
     }
-    :move_end(apartment, until) => {
-      state.stays.move_end(apartment, until, now)
+    :change_end(apartment, until) => {
+      state.stays.change_end(apartment, until, now)
       "OK"
     }
     :move_guest(from, to) => {

@@ -31,7 +31,7 @@ claim never uses Invitations.add except [relay.run]
 claim never uses Invitations.spend_use except [admission.enter]
 claim never uses Stays.check_in except [relay.run]
 claim never uses Stays.check_out except [relay.run]
-claim never uses Stays.move_end except [relay.run]
+claim never uses Stays.change_end except [relay.run]
 claim never uses Stays.move_guest except [relay.run]
 
 // A guest's stay is checked wherever a session begins or is handed its notices.

@@ -32,7 +32,7 @@ pub type Request =
 pub type Management =
   | check_in(apartment: Name, until: Moment)
   | check_out(apartment: Name)
-  | move_end(apartment: Name, until: Moment)
+  | change_end(apartment: Name, until: Moment)
   | move_guest(from: Name, to: Name)
   | list_stays
   | close(place: Name)
@@ -40,7 +40,7 @@ pub type Management =
   | list_closures
 
 pub fn Request.takes_access_away(self) -> Bool {
-  self is :revoke(_) | :withdraw(_) | :manage(:check_out(_) | :move_end(_, _) | :close(_))
+  self is :revoke(_) | :withdraw(_) | :manage(:check_out(_) | :change_end(_, _) | :close(_))
 }
 
 const verbs: [Str] = [
@@ -73,7 +73,7 @@ pub fn parse(line: [u8]) -> Request {
     ["ENTER", code, "step-free"] => :enter(code, step_free: true)
     ["CHECKIN", apartment, until] => :manage(:check_in(parse_name(apartment), parse_time(until)))
     ["CHECKOUT", apartment] => :manage(:check_out(parse_name(apartment)))
-    ["UNTIL", apartment, until] => :manage(:move_end(parse_name(apartment), parse_time(until)))
+    ["UNTIL", apartment, until] => :manage(:change_end(parse_name(apartment), parse_time(until)))
     ["MOVE", from, to] => :manage(:move_guest(parse_name(from), parse_name(to)))
     ["STAYS"] => :manage(:list_stays)
     ["CLOSE", place] => :manage(:close(parse_name(place)))

@@ -187,7 +187,7 @@ pub fn run(
   }
 
   claim if succeeds
-      and request is :manage(:check_in(apartment, until) | :move_end(apartment, until)) {
+      and request is :manage(:check_in(apartment, until) | :change_end(apartment, until)) {
     every guest: Guest, time: Moment {
       if state.stays.apartment_of(guest) == apartment and state.stays.has_stay(guest, time) {
         time < until

@@ -220,7 +220,7 @@ pub fn Stays.check_out(edit self, apartment: Name, now: Moment) {
 }
 
 // Makes a stay longer or shorter.
-pub fn Stays.move_end(edit self, apartment: Name, until: Moment, now: Moment) {
+pub fn Stays.change_end(edit self, apartment: Name, until: Moment, now: Moment) {
   claim readmits_nobody(old self, self)
 
   stay = @current(apartment, now) else fail Refusal.vacant

@@ -14,7 +14,7 @@ test "a stay ends exactly on time, and can't be extended after that" {
   var stays = ann_until_noon()
   expect stays.is_staying(ann, noon - 1ms) and stays.list(noon - 1ms) == [("201", noon)]
   expect not stays.is_staying(ann, noon) and stays.list(noon).is_empty()
-  expect stays.move_end("201", noon + 1h, noon) fails :vacant
+  expect stays.change_end("201", noon + 1h, noon) fails :vacant
   expect stays.check_out("201", noon) fails :vacant
 }
 
@@ -27,11 +27,11 @@ test "an apartment has one stay at a time, and its next guest isn't its last" {
 
 test "a stay's end can move either way, but not into the past" {
   var stays = ann_until_noon()
-  stays.move_end("201", noon + 2h, noon - 2h)
+  stays.change_end("201", noon + 2h, noon - 2h)
   expect stays.is_staying(ann, noon + 1h)
-  stays.move_end("201", noon - 1h, noon - 2h)
+  stays.change_end("201", noon - 1h, noon - 2h)
   expect not stays.is_staying(ann, noon - 1h)
-  expect stays.move_end("201", noon - 2h, noon - 2h) fails :past
+  expect stays.change_end("201", noon - 2h, noon - 2h) fails :past
   expect stays.check_in("202", secrets.hash("bo"), noon, noon) fails :past
 }
 

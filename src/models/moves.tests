@@ -11,7 +11,7 @@ const apartments: List<Text> = ["101", "201", "202", "203"]
 type MoveStep =
   | check_in(apartment: Choice, length: Minutes)
   | check_out(apartment: Choice)
-  | move_end(apartment: Choice, length: Minutes)
+  | change_end(apartment: Choice, length: Minutes)
   | move(from: Choice, to: Choice)
   | call(apartment: Choice)
   | enter(guest: Choice)
@@ -127,7 +127,7 @@ fn MoveModel.take_step(edit self, step: MoveStep) {
       guest = @manage(apartments[choice], "CHECKOUT {apartments[choice]}") else return
       @guests[guest].until = now
     }
-    :move_end(choice, length) => {
+    :change_end(choice, length) => {
       until = now + 2m * (length + 1)
       guest = @manage(apartments[choice], "UNTIL {apartments[choice]} {until}") else return
       @guests[guest].until = until

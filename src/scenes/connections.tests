@@ -24,7 +24,7 @@ test "a stay outlasts a power failure, and its token is never saved" {
   })
 }
 
-test "the desk moves the end of a stay, and checks a guest out" {
+test "the desk changes the end of a stay, and checks a guest out" {
   with_server(() => {
     connect_desk("desk")
     for apartment in ["201", "101"] { check_in(apartment) }
