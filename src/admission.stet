@@ -161,7 +161,7 @@ pub spec fn goal_of(state: State, building: Building, host: Host, step_free: Boo
 // A visit keeps to its goal while its host is in the apartment that its passes were issued for.
 spec fn goal_now(state: State, building: Building, visit: Visit) -> Goal? {
   :guest(guest) = visit.host else return visit.goal
-  if state.stays.home_of(guest) == (visit.moved_to else guest.first_apartment) {
+  if state.stays.home_of(guest) == visit.issued_for() {
     visit.goal
   } else {
     goal_of(state, building, visit.host, visit.goal.step_free)
@@ -198,9 +198,8 @@ pub spec fn is_saved(
   visit = state.visits.row(id) else return passes.is_empty()
   (visit.host, visit.goal, visit.invitation, visit.since) == (host, goal, invitation, now)
     and match host {
-      :guest(guest) => state.stays.home_of(guest) == (visit.moved_to else guest.first_apartment)
-        and visit.moved_to != guest.first_apartment
-      :desk => visit.moved_to is none
+      :guest(guest) => state.stays.home_of(guest) == visit.issued_for()
+      :desk => visit.issued_for() is none
     }
     and visit.has_just(passes)
 }
@@ -228,7 +227,8 @@ fn send_on_way(
 
   route = routes.find(building, state.closed(), start, goal) else fail Refusal.no_route
   passes = visits.issue_passes(route)
-  save(edit state, id, Visit(host, state.moved_to(host), goal, invitation, passes, now))
+  apartment: Name? = if host is :guest(guest) { state.apartment_of(guest) } else { none }
+  save(edit state, id, Visit(host, apartment, goal, invitation, passes, now))
   passes
 }
 
@@ -299,7 +299,7 @@ fn find_goal(state: State, building: Building, visit: Visit) -> Goal {
   }
 
   :guest(guest) = visit.host else return visit.goal
-  if state.apartment_of(guest) == (visit.moved_to else guest.first_apartment) { return visit.goal }
+  if state.apartment_of(guest) == visit.issued_for() { return visit.goal }
   Goal { ..visit.goal, area: find_host(state, building, visit.host) }
 }
 
@@ -379,7 +379,7 @@ spec fn has_moved_on(before: Visit, after: Visit?, door: Door, now: Moment) -> B
   unused = before.stubs.filter(stub => stub.code_hash != used.code_hash)
   left = after else return unused.is_empty()
   (left.host, left.goal, left.invitation) == (before.host, before.goal, before.invitation)
-    and left.moved_to == before.moved_to
+    and left.issued_for() == before.issued_for()
     and left.since == now
     and left.stubs == unused
 }

@@ -132,9 +132,10 @@ fn spends_use(before: State, after: State, id: InvitationId, visit: Visit, now: 
 fn edits_only_live_visits(before: State, after: State, now: Moment) -> Bool {
   after.visits.all_changes(before.visits, (_, old_visit, new_visit) => {
     (some(was), some(visit)) = (old_visit, new_visit) else return true
-    keeps_goal = (visit.goal, visit.moved_to) == (was.goal, was.moved_to)
-    follows_move = visit.moved_to != was.moved_to
-      and visit.moved_to == before.moved_to(was.host)
+    keeps_goal = (visit.goal, visit.issued_for()) == (was.goal, was.issued_for())
+    follows_move = visit.issued_for() != was.issued_for()
+      and was.host is :guest(guest)
+      and visit.issued_for() == before.apartment_of(guest)
       and visit.goal.step_free == was.goal.step_free
     (visit.host, visit.invitation) == (was.host, was.invitation)
       and (keeps_goal or follows_move)
@@ -167,13 +168,6 @@ pub fn State.party_at(self, callee: Callee) -> Party? {
 // Returns where a guest is now. They have to be staying.
 pub fn State.apartment_of(self, guest: Guest) -> Name {
   @stays.apartment_of(guest) else panic("a guest who is staying has an apartment")
-}
-
-// Returns a guest's apartment, unless it's the one that they checked into.
-pub fn State.moved_to(self, host: Host) -> Name? {
-  :guest(guest) = host else return none
-  apartment = @apartment_of(guest)
-  if apartment == guest.first_apartment { none } else { apartment }
 }
 
 // Returns where a host takes calls.

@@ -14,11 +14,11 @@ fn Bench.visit(
   host: Host = ann,
   area: Name = "east-2",
   invitation: InvitationId? = none,
-  moved_to: Name? = none,
+  apartment: Name = "201",
   step_free: Bool = false,
 ) -> Visit {
   passes = codes.words().map(code => Pass { door: "gate", code })
-  Visit(host, moved_to, Goal { area, step_free }, invitation, passes, @now)
+  Visit(host, apartment, Goal { area, step_free }, invitation, passes, @now)
 }
 
 // Whether the store would let a change end the call and save this visit.
@@ -78,16 +78,16 @@ test "the store lets no visit change its host, goal or invitation, or go on once
 
 test "the store lets a visit's goal change only to follow its host" {
   var (bench, id) = visiting_ann()
-  following = bench.visit("x y", area: "terrace", moved_to: "203")
+  following = bench.visit("x y", area: "terrace", apartment: "203")
   expect not bench.may_put(id, following)
 
   bench.ask("desk", "MOVE 201 203")
   expect bench.may_put(id, following)
   expect not bench.may_put(id, bench.visit("x y", area: "terrace"))
-  expect not bench.may_put(id, bench.visit("x y", area: "west-2", moved_to: "202"))
+  expect not bench.may_put(id, bench.visit("x y", area: "west-2", apartment: "202"))
   expect not bench.may_put(
     id,
-    bench.visit("x y", area: "terrace", moved_to: "203", step_free: true),
+    bench.visit("x y", area: "terrace", apartment: "203", step_free: true),
   )
 }
 

@@ -6,7 +6,8 @@ import ./secrets { Hash }
 import ./sweeps
 
 // The holder of one stay. The stays that begin in an apartment are numbered, so its next guest is
-// never taken for its last. `Stays.apartment_of` says where a guest is now.
+// never taken for its last. A move changes neither field, and only `Stays.apartment_of` says where
+// a guest is now.
 pub data Guest { first_apartment: Name, stay_number: Int }
 
 pub Guest is store.Row { first_apartment as "apartment" }
@@ -17,12 +18,17 @@ data Stay {
   number: Int,
   token_hash: Hash,
   until: Moment,
-  first_apartment: Name? = none,  // This is none until the guest is moved.
+
+  // Stays were saved before there were moves, and those rows have no apartment but their key. So
+  // this has to be optional. Read it through `guest`.
+  first_apartment_if_moved: Name? = none,
 }
+
+Stay is store.Row { first_apartment_if_moved as "first_apartment" }
 
 // Returns the holder of this stay, which is in `apartment`.
 fn Stay.guest(self, apartment: Name) -> Guest {
-  Guest { first_apartment: @first_apartment else apartment, stay_number: @number }
+  Guest { first_apartment: @first_apartment_if_moved else apartment, stay_number: @number }
 }
 
 // A row has one guest, and a guest has one row, since their key is unique.
@@ -241,7 +247,7 @@ pub fn Stays.move_guest(edit self, from: Name, to: Name, now: Moment) -> Guest {
   if @current(to, now) is not none { fail Refusal.occupied }
   guest = stay.guest(from)
   @by_apartment.remove(from)
-  @by_apartment.put(to, Stay { ..stay, first_apartment: guest.first_apartment })
+  @by_apartment.put(to, Stay { ..stay, first_apartment_if_moved: guest.first_apartment })
   guest
 }
 

@@ -86,7 +86,7 @@ test "the store refuses to extend a stay that has run out" {
 // Moves Ann's row to 202, whatever is there.
 fn Stays.force_move(edit self, token: Str, until: Moment) {
   @by_apartment.remove("201")
-  stay = Stay { number: 1, token_hash: secrets.hash(token), until, first_apartment: "201" }
+  stay = Stay { number: 1, token_hash: secrets.hash(token), until, first_apartment_if_moved: "201" }
   @by_apartment.put("202", stay)
 }
 
@@ -107,6 +107,12 @@ test "the store refuses a move that changes a token or an end, or revives or dis
 }
 
 test "the store's index refuses a guest in two apartments, even with another token" {
-  twin = Stay { number: 1, token_hash: secrets.hash("bo"), until: noon, first_apartment: "201" }
+  twin = Stay {
+    number: 1,
+    token_hash: secrets.hash("bo"),
+    until: noon,
+    first_apartment_if_moved: "201",
+  }
+
   expect ann_until_noon().by_apartment.has_conflict("202", twin)
 }

@@ -52,14 +52,18 @@ pub type Visit {
   pub readonly stubs: List<Stub>,  // For the doors that are still ahead, in order.
   pub readonly since: Moment,  // When the passes were issued, or the last one was used.
   pub readonly invitation: InvitationId? = none,  // The one that it came from, which may be gone.
-  pub readonly moved_to: Name? = none,  // What `State.moved_to` was when the passes were issued.
+
+  // Visits were saved before there were moves, so none has to mean the guest's first apartment.
+  // Only `new` and `issued_for` need to know that.
+  other_apartment: Name? = none,
 }
 
-pub Visit is store.Row
+pub Visit is store.Row { other_apartment as "moved_to" }
 
+// `apartment` is where the host is now, if they're a guest.
 pub fn Visit.new(
   host: Host,
-  take moved_to: Name?,
+  take apartment: Name?,
   goal: Goal,
   take invitation: InvitationId?,
   passes: [Pass],
@@ -67,8 +71,22 @@ pub fn Visit.new(
 ) -> Visit {
   claim result.has_just(passes)
 
+  // It's saved as every earlier build would have saved it.
+  claim match host {
+    :guest(guest) if apartment != guest.first_apartment => result.other_apartment == apartment
+    else => result.other_apartment is none
+  }
+
   stubs = passes.map(pass => Stub { door: pass.door, code_hash: secrets.hash(pass.code) })
-  Visit { host, goal, stubs, since: now, invitation, moved_to }
+  is_elsewhere = host is :guest(guest) and apartment != guest.first_apartment
+  other_apartment = if is_elsewhere { apartment } else { none }
+  Visit { host, goal, stubs, since: now, invitation, other_apartment }
+}
+
+// Returns the apartment that these passes were issued for. The desk's visits have none.
+pub fn Visit.issued_for(self) -> Name? {
+  :guest(guest) = @host else return none
+  @other_apartment else guest.first_apartment
 }
 
 pub spec fn Visit.doors(self) -> [Name] { @stubs.map(stub => stub.door) }
