@@ -1,6 +1,5 @@
 // Decides which doors open, and for whom.
 import ./building { Building, Door }
-import ./calls { CallId }
 import ./invitations { Invitation, InvitationId, Terms }
 import ./names { Name }
 import ./refusal { Refusal }
@@ -9,39 +8,39 @@ import ./secrets { Hash }
 import ./sessions { SessionId }
 import ./state { State }
 import ./stays { Guest }
-import ./visits { Host, Pass, Visit }
+import ./visits { Host, Pass, Visit, VisitId }
 
-// Begins a visit that its host has approved or invited, and returns its passes.
+// The visit that a host has allowed, by approving a call or by an invitation.
+pub data Permit { id: VisitId, host: Host, step_free: Bool, invitation: InvitationId? = none }
+
+// Begins a visit from this panel, and returns its passes.
 pub fn admit(
   edit state: State,
   building: Building,
-  id: CallId,
+  permit: Permit,
   panel: Name,
-  host: Host,
-  step_free: Bool,
-  invitation: InvitationId?,
   now: Moment,
 ) -> List<Pass> {
   // The passes lead from the visitor's panel to the host, and the visit has just those.
   claim if succeeds {
     building.area_of_panel(panel) is some(start)
-      and goal_of(state, building, host, step_free) is some(goal)
+      and goal_of(state, building, permit.host, permit.step_free) is some(goal)
       and is_way(doors_of(result), building, state.closed(), start, goal)
-      and is_saved(state, id, host, goal, invitation, result, now)
+      and is_saved(state, permit.id, permit.host, goal, permit.invitation, result, now)
   }
 
   claim if succeeds {
     every pass in result { secrets.generate returned pass.code }
   }
 
-  claim state.visits.differs_only_at(old state.visits, id)
+  claim state.visits.differs_only_at(old state.visits, permit.id)
   claim succeeds or fails Refusal.no_route
 
-  if state.visits.has(id) { panic("an id is random, so no other visit has it") }
+  if state.visits.has(permit.id) { panic("an id is random, so no other visit has it") }
 
-  goal = Goal { area: find_host(state, building, host), step_free }
+  end = find_host(state, building, permit.host)
   start = building.area_of_panel(panel) else panic("a panel that signs in is in the plan")
-  send_on_way(edit state, building, id, host, start, goal, invitation, now)
+  send_on_way(edit state, building, permit, start, end, now)
 }
 
 // Returns the area where a host is now. A stay can outlast the plan that had its apartment.
@@ -53,7 +52,7 @@ fn find_host(state: State, building: Building, host: Host) -> Name {
   }
 }
 
-pub data Arrival { visit: CallId, passes: List<Pass> }
+pub data Arrival { visit: VisitId, passes: List<Pass> }
 
 // Spends one use of an invitation that's shown at a panel, begins its visit, and tells its guest.
 pub fn enter(
@@ -82,13 +81,17 @@ pub fn enter(
   (id, invitation) = state.invitations.with_code(code_hash) else fail Refusal.denied
   if not invitation.admits(state.stays, now) { fail Refusal.denied }
 
-  visit = secrets.new_id()
-  host = Host.guest(invitation.guest)
-  avoids_steps = step_free or invitation.terms.step_free
-  passes = admit(edit state, building, visit, panel, host, avoids_steps, id, now)
+  permit = Permit {
+    id: secrets.new_id(),
+    host: :guest(invitation.guest),
+    step_free: step_free or invitation.terms.step_free,
+    invitation: id,
+  }
+
+  passes = admit(edit state, building, permit, panel, now)
   state.invitations.spend_use(id)
-  state.sessions.tell_party(host.party(), :arrived(id, visit, panel))
-  Arrival { visit, passes }
+  state.sessions.tell_party(permit.host.party(), :arrived(id, permit.id, panel))
+  Arrival { visit: permit.id, passes }
 }
 
 pub spec fn is_good_invitation(state: State, code_hash: Hash, now: Moment) -> Bool {
@@ -188,7 +191,7 @@ pub spec fn doors_of(passes: [Pass]) -> [Name] { passes.map(pass => pass.door) }
 // A visit with no doors to pass has no row.
 pub spec fn is_saved(
   state: State,
-  id: CallId,
+  id: VisitId,
   host: Host,
   goal: Goal,
   invitation: InvitationId?,
@@ -204,31 +207,33 @@ pub spec fn is_saved(
     and visit.has_just(passes)
 }
 
-// Issues the passes for a route from the area `start`, in place of any that the visit had.
+// Issues the passes for a route between two areas, in place of any that the visit had.
 fn send_on_way(
   edit state: State,
   building: Building,
-  id: CallId,
-  host: Host,
+  permit: Permit,
   start: Name,
-  goal: Goal,
-  invitation: InvitationId?,
+  end: Name,
   now: Moment,
 ) -> List<Pass> {
+  spec wanted = Goal { area: end, step_free: permit.step_free }
   claim if succeeds {
-    is_way(doors_of(result), building, state.closed(), start, goal)
+    is_way(doors_of(result), building, state.closed(), start, wanted)
   }
 
-  claim if succeeds { is_saved(state, id, host, goal, invitation, result, now) }
+  claim if succeeds {
+    is_saved(state, permit.id, permit.host, wanted, permit.invitation, result, now)
+  }
 
   claim if succeeds {
     every pass in result { secrets.generate returned pass.code }
   }
 
+  goal = Goal { area: end, step_free: permit.step_free }
   route = routes.find(building, state.closed(), start, goal) else fail Refusal.no_route
   passes = visits.issue_passes(route)
-  apartment: Name? = if host is :guest(guest) { state.apartment_of(guest) } else { none }
-  save(edit state, id, Visit(host, apartment, goal, invitation, passes, now))
+  apartment: Name? = if permit.host is :guest(guest) { state.apartment_of(guest) } else { none }
+  save(edit state, permit.id, Visit(permit.host, apartment, goal, permit.invitation, passes, now))
   passes
 }
 
@@ -256,7 +261,7 @@ pub fn show_pass(
   claim (fails Refusal.denied) == not is_good_pass(old state, building, panel, code_hash, now)
 
   // A good pass opens its door, unless the way ahead has closed or no longer leads to its host.
-  claim every id: CallId {
+  claim every id: VisitId {
     if (old state).visits.row(id) is some(visit)
         and is_next_pass(visit, building, panel, code_hash, now)
         and (if visit.host is :guest(guest) { state.stays.has_stay(guest, now) })
@@ -280,9 +285,14 @@ pub fn show_pass(
 
   goal = find_goal(state, building, visit)
   if not can_go_on(visit, building, state.closed(), door.from, goal) {
-    passes =
-      send_on_way(edit state, building, id, visit.host, door.from, goal, visit.invitation, now)
-    return :detour(passes)
+    permit = Permit {
+      id,
+      host: visit.host,
+      step_free: goal.step_free,
+      invitation: visit.invitation,
+    }
+
+    return :detour(send_on_way(edit state, building, permit, door.from, goal.area, now))
   }
 
   visit.use_up(code_hash, now)
@@ -319,7 +329,7 @@ pub spec fn is_good_pass(
   code_hash: Hash,
   now: Moment,
 ) -> Bool {
-  any id: CallId {
+  any id: VisitId {
     state.visits.row(id) is some(visit)
       and is_next_pass(visit, building, panel, code_hash, now)
       and (if visit.host is :guest(guest) { state.stays.has_stay(guest, now) })
@@ -338,7 +348,7 @@ pub spec fn took_pass(
   now: Moment,
   admission: Admission,
 ) -> Bool {
-  any id: CallId {
+  any id: VisitId {
     before.visits.row(id) is some(visit)
       and is_next_pass(visit, building, panel, code_hash, now)
       and (if visit.host is :guest(guest) { before.stays.has_stay(guest, now) })
@@ -385,7 +395,7 @@ spec fn has_moved_on(before: Visit, after: Visit?, door: Door, now: Moment) -> B
 }
 
 // Cancels the passes that are left of a visit that this host approved or invited.
-pub fn revoke(edit state: State, host: Host, id: CallId) {
+pub fn revoke(edit state: State, host: Host, id: VisitId) {
   claim succeeds == ((old state).visits.row(id)?.host == host)
   claim if succeeds { state.visits.row(id) is none } else { identical(state, old state) }
   claim state.visits.differs_only_at(old state.visits, id)
@@ -404,7 +414,7 @@ pub fn withdraw(edit state: State, guest: Guest, invitation: InvitationId, now: 
   spec was_live = had_effect
   rows = state.visits.all_with_key(it => it.invitation, invitation).to_list()
   for done, (id, visit) in rows {
-    invariant every other: CallId {
+    invariant every other: VisitId {
       state.visits.row(other) == (old state).visits.row(other)
         or (state.visits.row(other) is none
           and (old state).visits.row(other) is some(was)
@@ -435,7 +445,7 @@ pub spec fn can_withdraw(state: State, guest: Guest, id: InvitationId, now: Mome
   (state.invitations.row(id) is some(invitation)
       and invitation.guest == guest
       and now < invitation.terms.until)
-    or any visit_id: CallId {
+    or any visit_id: VisitId {
       state.visits.row(visit_id) is some(visit)
         and came_from(visit, guest, id)
         and visit.since <= now < visit.since + 3m
@@ -451,7 +461,7 @@ pub spec fn has_withdrawn(before: State, after: State, guest: Guest, id: Invitat
       } else {
         before.invitations.row(id)
       })
-    and every visit_id: CallId {
+    and every visit_id: VisitId {
       if before.visits.row(visit_id) is some(visit) and came_from(visit, guest, id) {
         after.visits.row(visit_id) is none
       } else {
@@ -464,6 +474,6 @@ spec fn came_from(visit: Visit, guest: Guest, id: InvitationId) -> Bool {
   visit.host == :guest(guest) and visit.invitation == id
 }
 
-fn save(edit state: State, id: CallId, take visit: Visit) {
+fn save(edit state: State, id: VisitId, take visit: Visit) {
   if visit.stubs.is_empty() { state.visits.remove(id) } else { state.visits.put(id, visit) }
 }

@@ -9,6 +9,7 @@ import ./secrets
 import ./sessions { Party, SessionId }
 import ./state { State }
 import ./switchboard
+import ./visits { VisitId }
 
 pub data Bench {
   building: Building,
@@ -108,7 +109,7 @@ pub fn Bench.may_save(self, change: fn(edit State)) -> Bool {
 // ## Visitors
 
 // Somebody who has been given passes, with their visit's id and the code for each door.
-pub data Visitor { id: Text, codes: Map<Text, Text> }
+pub data Visitor { id: VisitId, codes: Map<Text, Text> }
 
 // Has a host approve a call from the gate.
 pub fn Bench.let_in(edit self, host: Str, dialed: Str) -> Visitor {

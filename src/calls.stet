@@ -8,7 +8,6 @@ import ./timing
 const ring_time = 30s
 const talk_time = 3m
 
-// A visit has the id of the call that led to it, or else a new one of the same kind.
 pub type CallId = Text
 
 pub type Callee = apartment(Name) | desk

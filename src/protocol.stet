@@ -5,7 +5,7 @@ import ./calls { CallId, Callee, Dial, Progress }
 import ./invitations { InvitationId, Terms, Uses }
 import ./names { Name }
 import ./refusal { Goodbye, Refusal }
-import ./visits { Pass }
+import ./visits { Pass, VisitId }
 
 // With a control character, such as CR, speech could pass for a line from the relay itself.
 pub type Speech = Text where not it.is_empty() and not it.chars.any(c => c.is_unsafe_to_print())
@@ -20,7 +20,7 @@ pub type Request =
   | say(id: CallId, speech: Speech)
   | hang_up(CallId)
   | approve(Approval)
-  | revoke(CallId)
+  | revoke(VisitId)
   | show_pass(code: Text)
   | invite(Terms)
   | list_invitations
@@ -118,7 +118,7 @@ pub type Notice =
   | progress(id: CallId, progress: Progress)
   | hear(id: CallId, speech: Speech)
   | passes(id: CallId, passes: List<Pass>)
-  | arrived(invitation: InvitationId, visit: CallId, panel: Name)
+  | arrived(invitation: InvitationId, visit: VisitId, panel: Name)
   | moved(to: Name)
 
 pub fn Notice.line(self) -> Text {
@@ -160,4 +160,6 @@ pub fn pass_listing(heading: Str, passes: [Pass]) -> Text {
   listing(heading, passes.map(pass => "{pass.door}={pass.code}"))
 }
 
-pub fn arrival_listing(visit: CallId, passes: [Pass]) -> Text { pass_listing("OK {visit}", passes) }
+pub fn arrival_listing(visit: VisitId, passes: [Pass]) -> Text {
+  pass_listing("OK {visit}", passes)
+}

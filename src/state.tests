@@ -3,7 +3,7 @@
 import ./bench { Bench, ringing_ann }
 import ./routes { Goal }
 import ./stays { Guest }
-import ./visits { Pass }
+import ./visits { Pass, VisitId }
 
 const ann = Host.guest(Guest { first_apartment: "201", stay_number: 1 })
 
@@ -22,7 +22,7 @@ fn Bench.visit(
 }
 
 // Whether the store would let a change end the call and save this visit.
-fn Bench.may_put(self, id: CallId, visit: Visit) -> Bool {
+fn Bench.may_put(self, id: VisitId, visit: Visit) -> Bool {
   @may_save(state => {
     state.calls.remove(id)
     state.visits.put(id, visit)
@@ -50,7 +50,7 @@ test "the store lets no visit begin after a refusal, a revocation or a checkout"
 }
 
 // A visitor to Ann has used the pass "a", and has three left.
-fn visiting_ann() -> (Bench, CallId) {
+fn visiting_ann() -> (Bench, VisitId) {
   var (bench, id) = ringing_ann()
   bench.ask("ann", "APPROVE {id}")
   bench.state.visits.put(id, bench.visit("b c d"))

@@ -1,5 +1,5 @@
 // Keeps the calls that are in progress, and tells each device what has happened to them.
-import ./admission
+import ./admission { Permit }
 import ./building { Building }
 import ./calls { Call, CallId, Callee, Dial, Progress }
 import ./names { Name }
@@ -86,7 +86,7 @@ pub fn approve(
         hearer == approved.visitor
           and notice is :passes(_, sent)
           and admission.doors_of(sent) == result
-          and admission.is_saved(state, approval.id, host, goal, none, sent, now)
+          and admission.is_saved(state, approval.id, host, goal, invitation: none, sent, now)
       }
   }
 
@@ -98,8 +98,8 @@ pub fn approve(
   var call = find_call(state, id)
   if not can_approve(state, session, host, call) { fail Refusal.no_such_call }
 
-  step_free = call.dial.step_free or approval.step_free
-  passes = admission.admit(edit state, building, id, call.panel, host, step_free, none, now)
+  permit = Permit { id, host, step_free: call.dial.step_free or approval.step_free }
+  passes = admission.admit(edit state, building, permit, call.panel, now)
   state.sessions.tell(call.visitor, :passes(id, passes))
   call.end()
   publish(edit state, id, call)

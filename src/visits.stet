@@ -1,7 +1,6 @@
 // One approved or invited visit, with the passes that it has left.
 import server/store
 import ./building { Door }
-import ./calls { CallId }
 import ./invitations { InvitationId }
 import ./names { Name }
 import ./routes { Goal }
@@ -13,6 +12,9 @@ import ./timing
 
 // How long a visitor has to reach each door.
 const pass_time = 3m
+
+// A visit that was approved takes its call's id, and one that was invited gets a new one.
+pub type VisitId = Text
 
 // Who approved a visit, or gave out its invitation.
 pub type Host = guest(Guest) | desk
@@ -115,17 +117,17 @@ pub fn Visit.use_up(edit self, code_hash: Hash, now: Moment) {
 
 pub data VisitIndexes { next_code: store.Index<Hash>, invitation: store.Index<InvitationId> }
 
-pub VisitIndexes is store.Indexes<CallId, Visit> {
-  fn add_keys(edit self, _id: CallId, visit: Visit) {
+pub VisitIndexes is store.Indexes<VisitId, Visit> {
+  fn add_keys(edit self, _id: VisitId, visit: Visit) {
     if visit.stubs.first() is some(next) { @next_code.add_unique(next.code_hash) }
     if visit.invitation is some(invitation) { @invitation.add(invitation) }
   }
 }
 
-pub type Visits = store.Table<CallId, Visit, store.InMemory, VisitIndexes>
+pub type Visits = store.Table<VisitId, Visit, store.InMemory, VisitIndexes>
 
 pub fn remove_ended(edit visits: Visits, now: Moment) {
-  claim every id: CallId {
+  claim every id: VisitId {
     if (old visits).row(id) is some(visit) and visit.since <= now < visit.since + 3m {
       visits.row(id) == visit
     } else {
