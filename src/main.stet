@@ -10,6 +10,8 @@ import server/config
 import server/listener
 import server/saved_state
 import ./admission
+import ./arrivals
+import ./doorkeeper
 import ./invitations { Invitations }
 import ./relay
 import ./sessions { Sessions }
@@ -24,11 +26,11 @@ import ./timers
 
 // The claims on these callers cover every way to issue a pass or an invitation, or to manage a
 // stay.
-claim never uses Visit.new except [admission.admit, admission.show_pass]
+claim never uses Visit.new except [admission.admit, doorkeeper.show_pass]
 claim never uses admission.admit except [relay.run]
-claim never uses admission.show_pass except [relay.run]
+claim never uses doorkeeper.show_pass except [relay.run]
 claim never uses Invitations.add except [relay.run]
-claim never uses Invitations.spend_use except [admission.enter]
+claim never uses Invitations.spend_use except [arrivals.enter]
 claim never uses Stays.check_in except [relay.run]
 claim never uses Stays.check_out except [relay.run]
 claim never uses Stays.change_end except [relay.run]

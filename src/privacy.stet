@@ -1,8 +1,9 @@
 // Proves that a visitor can't tell an empty apartment from one where nobody picks up. None of this
 // runs.
 import codec
-import ./admission
+import ./arrivals
 import ./building { Building }
+import ./doorkeeper
 import ./names { Name }
 import ./protocol { Request }
 import ./refusal { Goodbye, Refusal }
@@ -58,8 +59,8 @@ spec fn has_reached_host(
 ) -> Bool {
   match request {
     :say(id, _) | :hang_up(id) => state.calls.row(id)?.stage is some(:talking(_) | :over)
-    :show_pass(code) => admission.is_good_pass(state, building, panel, secrets.hash(code), now)
-    :enter(code, _) => admission.is_good_invitation(state, secrets.hash(code), now)
+    :show_pass(code) => doorkeeper.is_good_pass(state, building, panel, secrets.hash(code), now)
+    :enter(code, _) => arrivals.is_good_invitation(state, secrets.hash(code), now)
     else => false
   }
 }

@@ -1,8 +1,10 @@
 // What the relay does for a session. Nothing here waits. Each function edits a draft of the State,
 // which is dropped if the function fails.
-import ./admission { Admission, Arrival }
+import ./arrivals { Arrival }
 import ./building { Building }
+import ./cancellations
 import ./desk
+import ./doorkeeper { Verdict }
 import ./invitations { InvitationId }
 import ./names { Name }
 import ./privacy { is_hidden }
@@ -140,7 +142,7 @@ pub fn run(
 
   claim if succeeds and request is :enter(code, step_free) {
     (old state).sessions.party_of(session) is some(:panel(panel)) and any arrival: Arrival {
-      admission.took_invitation(
+      arrivals.took_invitation(
         old state,
         state,
         building,
@@ -157,13 +159,13 @@ pub fn run(
   claim if request is :enter(code, _)
       and privacy.is_panel(old state, session)
       and (old state).sessions.goodbye_of(session) is none {
-    (fails Refusal.denied) == not admission.is_good_invitation(old state, secrets.hash(code), now)
+    (fails Refusal.denied) == not arrivals.is_good_invitation(old state, secrets.hash(code), now)
   }
 
   claim if succeeds and request is :withdraw(id) {
     (old state).sessions.party_of(session) is some(:guest(guest))
-      and admission.can_withdraw(old state, guest, id, now)
-      and admission.has_withdrawn(old state, state, guest, id)
+      and cancellations.can_withdraw(old state, guest, id, now)
+      and cancellations.has_withdrawn(old state, state, guest, id)
   }
 
   // The one reply that unlocks a door is only given for a good pass, at that door's own panel.
@@ -260,9 +262,9 @@ spec fn answers_pass(
   now: Moment,
   reply: Str,
 ) -> Bool {
-  any outcome: Admission {
-    admission.took_pass(before, after, building, panel, secrets.hash(code), now, outcome)
-      and match outcome {
+  any verdict: Verdict {
+    doorkeeper.took_pass(before, after, building, panel, secrets.hash(code), now, verdict)
+      and match verdict {
         :open(door) => reply == "OPEN {door.name}"
         :detour(passes) => reply == protocol.pass_listing("DETOUR", passes)
       }
@@ -304,7 +306,7 @@ fn run_for_panel(
 
       "OK {switchboard.place_call(edit state, session, panel, dial, now)}"
     }
-    :show_pass(code) => match admission.show_pass(
+    :show_pass(code) => match doorkeeper.show_pass(
       edit state,
       building,
       panel,
@@ -315,7 +317,7 @@ fn run_for_panel(
       :detour(passes) => protocol.pass_listing("DETOUR", passes)
     }
     :enter(code, step_free) => {
-      arrival = admission.enter(edit state, building, panel, secrets.hash(code), step_free, now)
+      arrival = arrivals.enter(edit state, building, panel, secrets.hash(code), step_free, now)
       protocol.arrival_listing(arrival.visit, arrival.passes)
     }
     else => fail Refusal.not_allowed
@@ -348,7 +350,7 @@ fn run_for_guest(
       protocol.listing("OK", live.map(((id, kept)) => protocol.describe_invitation(id, kept.terms)))
     }
     :withdraw(id) => {
-      admission.withdraw(edit state, guest, id, now)
+      cancellations.withdraw(edit state, guest, id, now)
       "OK"
     }
     else => run_for_host(edit state, building, session, :guest(guest), request, now)
@@ -374,7 +376,7 @@ fn run_for_host(
   match request {
     :answer(id) => switchboard.answer(edit state, session, host, id, now)
     :decline(id) => switchboard.decline(edit state, host, id)
-    :revoke(id) => admission.revoke(edit state, host, id)
+    :revoke(id) => cancellations.revoke(edit state, host, id)
     :approve(approval) => {
       doors = switchboard.approve(edit state, building, session, host, approval, now)
       return protocol.listing("OK", doors)

@@ -27,6 +27,21 @@ spec fn area_after(doors: [Door], count: Int, start: Name) -> Name {
   doors.get(count - 1)?.to else start
 }
 
+// These name doors of the building, which lead from `start` to the goal.
+pub spec fn is_way(
+  doors: [Name],
+  building: Building,
+  closed: Set<Name>,
+  start: Name,
+  goal: Goal,
+) -> Bool {
+  any route: List<Door> {
+    leads_to(route, closed, start, goal)
+      and route.size == doors.size
+      and every i, name in doors { building.doors.get(name) == route[i] }
+  }
+}
+
 // Whether these doors, taken in order, bring a visitor from the area `start` to their goal.
 pub fn is_route(doors: [Door], closed: Set<Name>, start: Name, goal: Goal) -> Bool {
   claim result == leads_to(doors, closed, start, goal)

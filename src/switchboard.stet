@@ -6,6 +6,7 @@ import ./names { Name }
 import ./privacy
 import ./protocol { Approval, Notice, Speech }
 import ./refusal { Refusal }
+import ./routes
 import ./secrets
 import ./sessions { Party, SessionId, Sessions }
 import ./state { State }
@@ -81,11 +82,11 @@ pub fn approve(
         host,
         approved.dial.step_free or approval.step_free,
       ) is some(goal)
-      and admission.is_way(result, building, (old state).closed(), start, goal)
+      and routes.is_way(result, building, (old state).closed(), start, goal)
       and any Sessions.tell(_, hearer, notice) returned _ {
         hearer == approved.visitor
           and notice is :passes(_, sent)
-          and admission.doors_of(sent) == result
+          and visits.doors_of(sent) == result
           and admission.is_saved(state, approval.id, host, goal, invitation: none, sent, now)
       }
   }

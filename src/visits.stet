@@ -29,6 +29,8 @@ pub fn Host.party(self) -> Party {
 // A pass as its visitor gets it.
 pub data Pass { door: Name, code: Text }
 
+pub spec fn doors_of(passes: [Pass]) -> [Name] { passes.map(pass => pass.door) }
+
 // A pass as the relay keeps it.
 pub data Stub { door: Name, code_hash: Hash }
 
@@ -125,6 +127,11 @@ pub VisitIndexes is store.Indexes<VisitId, Visit> {
 }
 
 pub type Visits = store.Table<VisitId, Visit, store.InMemory, VisitIndexes>
+
+// A visit that has no passes left has no row.
+pub fn save(edit visits: Visits, id: VisitId, take visit: Visit) {
+  if visit.stubs.is_empty() { visits.remove(id) } else { visits.put(id, visit) }
+}
 
 pub fn remove_ended(edit visits: Visits, now: Moment) {
   claim every id: VisitId {
