@@ -2,6 +2,7 @@
 // which is dropped if the function fails.
 import ./arrivals { Arrival }
 import ./building { Building }
+import ./calls { CallId }
 import ./cancellations
 import ./desk
 import ./doorkeeper { Verdict }
@@ -51,7 +52,8 @@ pub fn leave(edit state: State, session: SessionId) {
   state.sessions.close(session)
 }
 
-// Returns the reply.
+// Carries out a request, and returns the reply. Its claims are under the same headings as the rules
+// in README.md's "What's proved".
 pub fn run(
   edit state: State,
   building: Building,
@@ -59,8 +61,12 @@ pub fn run(
   request: Request,
   now: Moment,
 ) -> Text {
+  // ## Former guests
+
   // A guest whose stay is over can do nothing.
   claim if (old state).is_former_guest(session, now) { fails and identical(state, old state) }
+
+  // ## Who may do what
 
   // A command is refused as not allowed just when it's for another kind of device.
   claim if (old state).sessions.party_of(session) is some(party) {
@@ -71,43 +77,19 @@ pub fn run(
     }
   }
 
-  // No other command changes what's saved.
-  claim if request is not :manage(_) {
-    identical(state.stays, old state.stays) and identical(state.closures, old state.closures)
-  }
-
-  claim if request is not :approve(_) | :revoke(_) | :show_pass(_) | :enter(_, _) | :withdraw(_) {
-    identical(state.visits, old state.visits)
-  }
-
-  claim if request is not :invite(_) | :withdraw(_) | :enter(_, _) {
-    identical(state.invitations, old state.invitations)
-  }
-
-  // A device acts only in its own name, and on what it asked for.
+  // A request never changes who a connection speaks for.
   claim state.sessions.has_same_parties(old state.sessions)
-  claim before switchboard.approve(_, _, approver, host, approval, _) {
-    approver == session
-      and (old state).sessions.party_of(session) == party_of(host)
-      and request == :approve(approval)
-  }
 
-  // Only a device that a call is ringing can pick it up or decline it, and only its two ends can
-  // speak on it or hang it up.
-  claim if succeeds and request is :answer(id) | :decline(id) {
-    (old state).calls.row(id) is some(call)
-      and call.stage is :ringing
-      and match ((old state).sessions.party_of(session), call.callee) {
-        (some(:guest(guest)), :apartment(name)) => (old state).stays.guest_in(name) == guest
-        (some(:desk), :desk) => true
-        else => false
-      }
-  }
+  // Only a device that a call is ringing can pick it up or decline it.
+  claim if succeeds and request is :answer(id) | :decline(id) { is_rung_by(old state, session, id) }
 
+  // Only a call's two ends can speak on it or hang it up.
   claim if succeeds and request is :say(id, _) | :hang_up(id) {
     (old state).calls.row(id) is some(call)
       and (call.visitor == session or call.stage == :talking(session))
   }
+
+  // ## Passes
 
   // Nobody else's approval is accepted, and a host is never told that their own call isn't theirs.
   claim if request is :approve(approval) and (old state).sessions.party_of(session) is some(party) {
@@ -119,12 +101,36 @@ pub fn run(
     }
   }
 
+  // A device approves only in its own name, and only what it asked to.
+  claim before switchboard.approve(_, _, approver, host, approval, _) {
+    approver == session
+      and (old state).sessions.party_of(session) == party_of(host)
+      and request == :approve(approval)
+  }
+
+  // No reply but one to `PASS` unlocks a door.
+  claim if succeeds and result.starts_with("OPEN") { request is :show_pass(_) }
+
+  // That reply is only given for a good pass, at that door's own panel.
+  claim if succeeds and request is :show_pass(code) {
+    (old state).sessions.party_of(session) is some(:panel(panel))
+      and answers_pass(old state, state, building, panel, code, now, result)
+  }
+
+  // Only its own host can revoke a visit, and that removes all of its passes and no others.
   claim if succeeds and request is :revoke(id) {
     (old state).visits.row(id) is some(visit)
       and (old state).sessions.party_of(session) == party_of(visit.host)
       and state.visits.row(id) is none
       and state.visits.differs_only_at(old state.visits, id)
   }
+
+  // No other request touches a pass.
+  claim if request is not :approve(_) | :revoke(_) | :show_pass(_) | :enter(_, _) | :withdraw(_) {
+    identical(state.visits, old state.visits)
+  }
+
+  // ## Invitations
 
   // A new invitation is its sender's, on their terms, with the newly drawn code that they're given.
   claim if succeeds and request is :invite(terms) {
@@ -140,19 +146,10 @@ pub fn run(
     }
   }
 
+  // An arrival spends one use of a good invitation, and the reply has its visit's passes.
   claim if succeeds and request is :enter(code, step_free) {
-    (old state).sessions.party_of(session) is some(:panel(panel)) and any arrival: Arrival {
-      arrivals.took_invitation(
-        old state,
-        state,
-        building,
-        panel,
-        secrets.hash(code),
-        step_free,
-        now,
-        arrival,
-      ) and result == protocol.arrival_listing(arrival.visit, arrival.passes)
-    }
+    (old state).sessions.party_of(session) is some(:panel(panel))
+      and answers_invitation(old state, state, building, panel, code, step_free, now, result)
   }
 
   // A panel's bad invitation is denied, whatever is closed, and no good one is.
@@ -162,32 +159,33 @@ pub fn run(
     (fails Refusal.denied) == not arrivals.is_good_invitation(old state, secrets.hash(code), now)
   }
 
+  // A withdrawal removes its sender's invitation and their visits from it, and nothing else.
   claim if succeeds and request is :withdraw(id) {
     (old state).sessions.party_of(session) is some(:guest(guest))
       and cancellations.can_withdraw(old state, guest, id, now)
       and cancellations.has_withdrawn(old state, state, guest, id)
   }
 
-  // The one reply that unlocks a door is only given for a good pass, at that door's own panel.
-  claim if succeeds and result.starts_with("OPEN") { request is :show_pass(_) }
-  claim if succeeds and request is :show_pass(code) {
-    (old state).sessions.party_of(session) is some(:panel(panel))
-      and answers_pass(old state, state, building, panel, code, now, result)
+  // No other request touches an invitation.
+  claim if request is not :invite(_) | :withdraw(_) | :enter(_, _) {
+    identical(state.invitations, old state.invitations)
   }
 
-  // Visitors see nothing of any request but these.
-  claim if succeeds
-      and request is not :call(_) | :answer(_) | :say(_, _) | :hang_up(_) | :approve(_) {
-    is_hidden(old state, state)
+  // ## Stays, moves and closures
+
+  // No request but the desk's changes a stay or a closure.
+  claim if request is not :manage(_) {
+    identical(state.stays, old state.stays) and identical(state.closures, old state.closures)
   }
 
-  // What the desk is told has been done, has been.
+  // After a checkout, that guest isn't staying at any time.
   claim if succeeds and request is :manage(:check_out(apartment)) {
     every guest: Guest, time: Moment {
       (old state).stays.apartment_of(guest) != apartment or not state.stays.has_stay(guest, time)
     }
   }
 
+  // A stay lasts no longer than the desk has said.
   claim if succeeds
       and request is :manage(:check_in(apartment, until) | :change_end(apartment, until)) {
     every guest: Guest, time: Moment {
@@ -197,14 +195,11 @@ pub fn run(
     }
   }
 
+  // A move changes just that guest's apartment, and nobody else is told.
   claim if succeeds and request is :manage(:move_guest(from, to)) {
     stays.has_moved(old state.stays, state.stays, from, to)
       and stays.keeps_every_stay(old state.stays, state.stays, now)
-      and every other: SessionId {
-        ((old state).sessions.party_of(other) is some(:guest(guest))
-            and (old state).stays.guest_in(from) == guest)
-          or state.sessions.agrees_on(old state.sessions, other)
-      }
+      and tells_only_guest_in(old state, state, from)
   }
 
   // The desk's move is refused for these reasons, in this order, and for no other.
@@ -222,12 +217,25 @@ pub fn run(
     }
   }
 
+  // A place that the desk closes is closed.
   claim if succeeds and request is :manage(:close(place)) { state.closures.has(place) }
+
+  // It stays closed until the desk reopens it.
   claim every place: Name {
     if (old state).closures.has(place) and request != :manage(:reopen(place)) {
       state.closures.has(place)
     }
   }
+
+  // ## Whether an apartment is empty
+
+  // Visitors see nothing of any request but these.
+  claim if succeeds
+      and request is not :call(_) | :answer(_) | :say(_, _) | :hang_up(_) | :approve(_) {
+    is_hidden(old state, state)
+  }
+
+  // ## The code
 
   match (state.identify(session, now), request) {
     (_, :ping) => {}
@@ -240,42 +248,6 @@ pub fn run(
   }
 
   "OK"
-}
-
-// This is the table in README.md.
-spec fn may_send(party: Party, request: Request) -> Bool {
-  match request {
-    :ping | :say(_, _) | :hang_up(_) => true
-    :call(_) | :show_pass(_) | :enter(_, _) => party is :panel(_)
-    :answer(_) | :decline(_) | :approve(_) | :revoke(_) => party is :guest(_) | :desk
-    :invite(_) | :list_invitations | :withdraw(_) => party is :guest(_)
-    :manage(_) => party is :desk
-  }
-}
-
-spec fn answers_pass(
-  before: State,
-  after: State,
-  building: Building,
-  panel: Name,
-  code: Str,
-  now: Moment,
-  reply: Str,
-) -> Bool {
-  any verdict: Verdict {
-    doorkeeper.took_pass(before, after, building, panel, secrets.hash(code), now, verdict)
-      and match verdict {
-        :open(door) => reply == "OPEN {door.name}"
-        :detour(passes) => reply == protocol.pass_listing("DETOUR", passes)
-      }
-  }
-}
-
-spec fn party_of(host: Host) -> Party {
-  match host {
-    :guest(guest) => :guest(guest)
-    :desk => :desk
-  }
 }
 
 fn run_for_panel(
@@ -407,4 +379,84 @@ pub fn collect_news(edit state: State, session: SessionId, now: Moment) -> List<
 
   _ = state.identify(session, now)
   state.sessions.take_notices(session)
+}
+
+// ## What the claims mean
+
+// This is the table in README.md.
+spec fn may_send(party: Party, request: Request) -> Bool {
+  match request {
+    :ping | :say(_, _) | :hang_up(_) => true
+    :call(_) | :show_pass(_) | :enter(_, _) => party is :panel(_)
+    :answer(_) | :decline(_) | :approve(_) | :revoke(_) => party is :guest(_) | :desk
+    :invite(_) | :list_invitations | :withdraw(_) => party is :guest(_)
+    :manage(_) => party is :desk
+  }
+}
+
+spec fn answers_pass(
+  before: State,
+  after: State,
+  building: Building,
+  panel: Name,
+  code: Str,
+  now: Moment,
+  reply: Str,
+) -> Bool {
+  any verdict: Verdict {
+    doorkeeper.took_pass(before, after, building, panel, secrets.hash(code), now, verdict)
+      and match verdict {
+        :open(door) => reply == "OPEN {door.name}"
+        :detour(passes) => reply == protocol.pass_listing("DETOUR", passes)
+      }
+  }
+}
+
+spec fn party_of(host: Host) -> Party {
+  match host {
+    :guest(guest) => :guest(guest)
+    :desk => :desk
+  }
+}
+
+spec fn answers_invitation(
+  before: State,
+  after: State,
+  building: Building,
+  panel: Name,
+  code: Str,
+  step_free: Bool,
+  now: Moment,
+  reply: Str,
+) -> Bool {
+  any arrival: Arrival {
+    arrivals.took_invitation(
+      before,
+      after,
+      building,
+      panel,
+      secrets.hash(code),
+      step_free,
+      now,
+      arrival,
+    ) and reply == protocol.arrival_listing(arrival.visit, arrival.passes)
+  }
+}
+
+spec fn is_rung_by(state: State, session: SessionId, id: CallId) -> Bool {
+  state.calls.row(id) is some(call)
+    and call.stage is :ringing
+    and match (state.sessions.party_of(session), call.callee) {
+      (some(:guest(guest)), :apartment(name)) => state.stays.guest_in(name) == guest
+      (some(:desk), :desk) => true
+      else => false
+    }
+}
+
+spec fn tells_only_guest_in(before: State, after: State, apartment: Name) -> Bool {
+  every session: SessionId {
+    (before.sessions.party_of(session) is some(:guest(guest))
+        and before.stays.guest_in(apartment) == guest)
+      or after.sessions.agrees_on(before.sessions, session)
+  }
 }
