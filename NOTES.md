@@ -30,8 +30,8 @@ damaged data, does to them.
 ### Connections
 - A stay can have 8 handsets signed in, and a panel one connection. There can be 32 desks. One more
   replaces the one that signed in first, whatever the clock said.
-- A new connection is closed after 10 s if it has sent nothing, and after 30 s if it has sent part
-  of a line. It gets no `BYE`. One that has signed in may stay silent.
+- A new connection that has sent nothing is closed after 10 s. One that has signed in may stay
+  silent. Any connection that has sent part of a line is closed after 30 s. Neither gets a `BYE`.
 - A device with over 4,096 unread notices is disconnected.
 - A malformed request gets `ERR bad_arguments` whoever sends it. `uses` is written in digits alone.
 - `ARRIVED` and `MOVED` go to the stay's connected handsets, and aren't kept for later ones.
@@ -47,8 +47,8 @@ damaged data, does to them.
 ### Calls
 - A stay's handsets ring together, and so do the desks. The first to answer gets the call, and one
   that declines does so for all. Once the ringing has stopped, the others hear no more of the call.
-- A call rings whoever is at the place that it's for. So a device starts to ring if it signs in or
-  is moved there, and stops if it's moved away. That `RING` or `QUIET` comes after `MOVED`.
+- While a call rings, it rings whoever is at the place that it's for. So a device starts to ring if
+  it signs in or is moved there, and stops if it's moved away. That notice comes after `MOVED`.
 - A panel has one call at a time. Dialing an apartment that isn't in the plan is refused, since the
   plan is no secret.
 - A call ends if either end disconnects, is replaced or checks out. If that device has stopped
