@@ -1,6 +1,6 @@
 // intercom --listen HOST:PORT --building FILE --data DIR
 //
-// An intercom relay for a building of serviced apartments. README.md describes the protocol.
+// An intercom relay for a building of serviced apartments. PROTOCOL.md describes the protocol.
 import cli
 import net
 import settings

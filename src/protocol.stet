@@ -1,4 +1,4 @@
-// Parses requests, and writes notices. README.md describes the protocol.
+// Parses requests, and writes notices. PROTOCOL.md describes the protocol.
 import time
 import ./building { desk_name }
 import ./calls { CallId, Callee, Dial, Progress }

@@ -383,7 +383,7 @@ pub fn collect_news(edit state: State, session: SessionId, now: Moment) -> List<
 
 // ## What the claims mean
 
-// This is the table in README.md.
+// This is the table in PROTOCOL.md.
 spec fn may_send(party: Party, request: Request) -> Bool {
   match request {
     :ping | :say(_, _) | :hang_up(_) => true

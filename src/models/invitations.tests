@@ -1,4 +1,4 @@
-// Compares invitations and their passes with a model written from README.md and NOTES.md.
+// Compares invitations and their passes with a model written from PROTOCOL.md and NOTES.md.
 import clock { FakeRandom }
 import ../bench { Bench, Invited }
 import ../helpers { Choice, Minutes, codes_in, pick }

@@ -1,4 +1,4 @@
-// Compares what follows a guest who is moved with a model written from README.md and NOTES.md.
+// Compares what follows a guest who is moved with a model written from PROTOCOL.md and NOTES.md.
 import clock { FakeRandom }
 import ../bench { Bench, Invited }
 import ../helpers { Choice, Minutes, codes_in, pick }
